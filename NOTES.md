@@ -1,0 +1,20 @@
+# Notes
+
+## Open questions about the spec
+- The spec says that the totient "counts smaller numbers sharing no factor". Read to the letter,
+  that gives 1 a totient of 0. The program follows the usual convention, in which it's 1.
+- "The smallest example" could be one for the whole answer, or one for each pattern. The program
+  gives one for the whole answer.
+- The spec doesn't say when to give up on a branch. The program takes a target of any size, and
+  gives up only on a number that it can't factor or prove prime, or on a target with too many
+  divisors to hold. The user can raise both thresholds.
+
+## Rules that must always hold
+1. Every answer gives exactly the target.
+2. Every answer appears once, in increasing order.
+3. A list is called complete only when every branch has been resolved, and then no answer is
+   missing from it.
+4. I'm told that there's no solution only when there is none, and the reason given is true.
+5. The factorization beside an answer multiplies out to it, and its factors really are primes.
+6. When there are infinitely many answers, I get each exponent pattern once, and no answer is
+   smaller than the one that's called the smallest.
