@@ -1,0 +1,3 @@
+# preimage
+
+Finds every integer with a given totient, divisor sum or divisor count.

@@ -1,0 +1,79 @@
+// Arithmetic on whole numbers of any size, beyond what the big library has.
+import big { Nat }
+
+pub const zero = Nat.zero()
+pub const one = Nat.from_u64(1)
+
+// `base` to the power `exponent`.
+pub data Power { base: Nat, exponent: Size }
+
+pub fn nat(n: Int) -> Nat {
+  require n >= 0
+
+  Nat.from_u64(u64(n))
+}
+
+pub fn is_less(a: Nat, b: Nat) -> Bool { a.compare(b) < 0 }
+
+pub fn plus_one(n: Nat) -> Nat { n.add(one) }
+
+pub fn minus_one(n: Nat) -> Nat { n.checked_sub(one) else panic("subtracted 1 from 0") }
+
+pub fn divide(n: Nat, divisor: Nat) -> big.NatDivision {
+  n.div_rem(divisor) else panic("divided by 0")
+}
+
+pub fn divides(divisor: Nat, n: Nat) -> Bool { divide(n, divisor).remainder.is_zero() }
+
+// Like `divides`, but it allocates nothing, which matters in trial division.
+pub fn small_divides(divisor: Int, n: Nat) -> Bool {
+  require divisor > 0
+
+  var remainder: u64 = 0
+  for _, limb in reverse n.limbs { remainder = remainder.div_wide(limb, u64(divisor)).1 }
+  remainder == 0
+}
+
+// Divides `n` by `base` as often as that's exact, and returns how often that was.
+pub fn divide_out(edit n: Nat, base: Nat) -> Size {
+  require not n.is_zero(), is_less(one, base)
+
+  var exponent = 0
+  loop {
+    division = divide(n, base)
+    if not division.remainder.is_zero() { return exponent }
+    n = division.quotient
+    exponent += 1
+  }
+}
+
+// Returns the largest number whose power `degree` is at most `n`.
+pub fn root(n: Nat, degree: Size) -> Nat {
+  require degree >= 1, not n.is_zero()
+
+  // Newton's method falls toward the root from any guess that's above it.
+  var guess = one.shl(n.bit_length().ceil_div(degree))
+  loop {
+    share = divide(n, guess.pow(degree - 1)).quotient
+    next = divide(guess.mul(nat(degree - 1)).add(share), nat(degree)).quotient
+    if not is_less(next, guess) { return guess }
+    guess = next
+  }
+}
+
+pub fn Power.number(self) -> Nat { @base.pow(@exponent) }
+
+pub fn Power.text(self) -> Text {
+  if @exponent == 1 { "{@base}" } else { "{@base}^{@exponent}" }
+}
+
+pub fn product(powers: [Power]) -> Nat {
+  var total = one
+  for power in powers { total = total.mul(power.number()) }
+  total
+}
+
+// Writes a product as in "2^3 * 5".
+pub fn product_text(powers: [Power]) -> Text {
+  if powers.is_empty() { "1" } else { powers.map(power => power.text()).join(" * ") }
+}
