@@ -23,7 +23,13 @@ pub fn divide(n: Nat, divisor: Nat) -> big.NatDivision {
   n.div_rem(divisor) else panic("divided by 0")
 }
 
-pub fn divides(divisor: Nat, n: Nat) -> Bool { divide(n, divisor).remainder.is_zero() }
+pub fn modulo(n: Nat, modulus: Nat) -> Nat { divide(n, modulus).remainder }
+
+pub fn pow_mod(base: Nat, exponent: Nat, modulus: Nat) -> Nat {
+  big.pow_mod(base, exponent, modulus) else panic("the modulus is 0")
+}
+
+pub fn divides(divisor: Nat, n: Nat) -> Bool { modulo(n, divisor).is_zero() }
 
 // Like `divides`, but it allocates nothing, which matters in trial division.
 pub fn small_divides(divisor: Int, n: Nat) -> Bool {

@@ -1,0 +1,24 @@
+import ./model { parse }
+
+test "the sieve lists exactly the primes" (limit: u8) {
+  expect primes_below(limit) == List.filled_by(limit, n => n).filter(n => model.is_prime(n))
+}
+
+test "screening agrees with trial division" {
+  // The second range holds the first composites that have no small factor.
+  start = each(0, 1031 * 1031 - 1000, 1031 * 1033)
+  for n in start..start + 3000 {
+    expect screen(nat(n)) == if model.is_prime(n) { :prime } else { :not_prime }
+  }
+}
+
+test "composites that fool many witnesses aren't called prime" {
+  expect screen(parse(each("2152302898747", "341550071728321", "3825123056546413051")))
+    == :not_prime
+  expect screen(parse("318665857834031151167461")) == :unproved  // This one fools all twelve.
+}
+
+test "screening proves primes up to 2^64, and no further" {
+  expect screen(parse("18446744073709551557")) == :prime
+  expect screen(parse("18446744073709551629")) == :unproved
+}
