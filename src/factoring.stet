@@ -1,0 +1,111 @@
+// Splits a number into primes, as far as the effort allows.
+import big { Nat }
+import ./numbers { Power, is_less, modulo, nat, one }
+import ./primes { Primality }
+
+// How hard to try each number above 2^64. Smaller ones are always factored in full.
+pub type Effort = Int where 0 <= it <= 1_000_000_000
+
+// A factor that's `not_prime` is one that couldn't be split.
+pub data Factor { power: Power, primality: Primality }
+
+// The rho method takes a gcd once in this many steps, since that costs far more than a step.
+const batch_size = 128
+
+// Returns factors whose product is `n`, with the smallest base first.
+pub fn factor(n: Nat, effort: Effort) -> List<Factor> {
+  require not n.is_zero()
+
+  var factors = List<Factor>(), rest = copy n
+  for prime in primes.small_primes {
+    if numbers.small_divides(prime, rest) { factors.push(extract(edit rest, nat(prime), :prime)) }
+  }
+
+  while rest != one {
+    (base, primality) = find_base(rest, effort)
+    factors.push(extract(edit rest, base, primality))
+  }
+
+  factors.sort_with((a, b) => is_less(a.power.base, b.power.base))
+  factors
+}
+
+fn extract(edit rest: Nat, base: Nat, primality: Primality) -> Factor {
+  exponent = numbers.divide_out(edit rest, base)
+  Factor { power: Power { base, exponent }, primality }
+}
+
+// Returns a divisor of `n` that's above 1, and can't be split any further.
+fn find_base(n: Nat, effort: Effort) -> (Nat, Primality) {
+  var base = copy n
+  loop {
+    primality = primes.screen(base)
+    if primality is not :not_prime { return (base, primality) }
+    smaller = split(base, effort) else return (base, primality)
+    base = smaller
+  }
+}
+
+// Returns a proper divisor of a composite that has no small prime factor.
+fn split(n: Nat, effort: Effort) -> Nat? {
+  limbs = n.limbs.size
+  if limbs > 1 and effort == 0 { return none }
+  if perfect_root(n) is some(base) { return base }
+
+  // A step costs more on a longer number, so it gets fewer. A unit of effort is about 0.1 s.
+  var steps = if limbs == 1 { Int.max_value() } else { effort * 8_000_000 / (16 + limbs * limbs) }
+  var increment = one
+  loop {
+    divisor = try rho(n, increment, edit steps)
+    if divisor != n { return divisor }
+    increment = numbers.plus_one(increment)
+  }
+}
+
+// The rho method is no quicker on the power of a large prime than on any other number.
+fn perfect_root(n: Nat) -> Nat? {
+  max_degree = n.bit_length() / (primes.small_prime_limit.bit_width() - 1)
+  for degree in primes.primes_below(max_degree + 1) {
+    base = numbers.root(n, degree)
+    if base.pow(degree) == n { return base }
+  }
+
+  none
+}
+
+// Pollard's rho method, with Brent's way of finding the cycle. Returns a divisor above 1, which is
+// `n` itself if the walk was unlucky, or none if the steps run out.
+fn rho(n: Nat, increment: Nat, edit steps: Int) -> Nat? {
+  var walker = nat(2), lap = batch_size
+  loop {
+    marker = copy walker
+    for _ in 0..lap by batch_size {
+      if steps < batch_size { return none }
+      steps -= batch_size
+
+      var retraced = copy walker, gaps = one
+      for _ in 0..batch_size {
+        walker = advance(walker, increment, n)
+        gaps = modulo(gaps.mul(distance(walker, marker)), n)
+      }
+
+      // The batch may have caught several primes, so look for its first step that caught one.
+      if gaps.gcd(n) == one { continue }
+      loop {
+        retraced = advance(retraced, increment, n)
+        divisor = distance(retraced, marker).gcd(n)
+        if divisor != one { return divisor }
+      }
+    }
+
+    lap *= 2
+  }
+}
+
+fn advance(walker: Nat, increment: Nat, n: Nat) -> Nat {
+  modulo(walker.mul(walker).add(increment), n)
+}
+
+fn distance(a: Nat, b: Nat) -> Nat {
+  a.checked_sub(b) else b.checked_sub(a) else panic("one of two numbers is the larger")
+}
