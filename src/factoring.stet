@@ -2,9 +2,13 @@
 import big { Nat }
 import ./numbers { Power, is_less, modulo, nat, one }
 import ./primes { Primality }
+import ./proving
 
 // How hard to try each number above 2^64. Smaller ones are always factored in full.
 pub type Effort = Int where 0 <= it <= 1_000_000_000
+
+// What factoring has to work with. `known_primes` are proved primes, which are tried as divisors.
+pub data Means { effort: Effort, known_primes: [Nat] = [] }
 
 // A factor that's `not_prime` is one that couldn't be split.
 pub data Factor { power: Power, primality: Primality }
@@ -13,7 +17,7 @@ pub data Factor { power: Power, primality: Primality }
 const batch_size = 128
 
 // Returns factors whose product is `n`, with the smallest base first.
-pub fn factor(n: Nat, effort: Effort) -> List<Factor> {
+pub fn factor(n: Nat, means: Means) -> List<Factor> {
   require not n.is_zero()
 
   var factors = List<Factor>(), rest = copy n
@@ -21,13 +25,22 @@ pub fn factor(n: Nat, effort: Effort) -> List<Factor> {
     if numbers.small_divides(prime, rest) { factors.push(extract(edit rest, nat(prime), :prime)) }
   }
 
+  for prime in means.known_primes {
+    if numbers.divides(prime, rest) { factors.push(extract(edit rest, prime, :prime)) }
+  }
+
   while rest != one {
-    (base, primality) = find_base(rest, effort)
+    (base, primality) = find_base(rest, means)
     factors.push(extract(edit rest, base, primality))
   }
 
   factors.sort_with((a, b) => is_less(a.power.base, b.power.base))
   factors
+}
+
+// Returns the factors whose bases are proved to be prime.
+pub fn proved(factors: [Factor]) -> List<Power> {
+  factors.filter(found => found.primality is :prime).map(found => found.power)
 }
 
 fn extract(edit rest: Nat, base: Nat, primality: Primality) -> Factor {
@@ -36,12 +49,12 @@ fn extract(edit rest: Nat, base: Nat, primality: Primality) -> Factor {
 }
 
 // Returns a divisor of `n` that's above 1, and can't be split any further.
-fn find_base(n: Nat, effort: Effort) -> (Nat, Primality) {
+fn find_base(n: Nat, means: Means) -> (Nat, Primality) {
   var base = copy n
   loop {
-    primality = primes.screen(base)
+    primality = proving.decide(base, means)
     if primality is not :not_prime { return (base, primality) }
-    smaller = split(base, effort) else return (base, primality)
+    smaller = split(base, means.effort) else return (base, primality)
     base = smaller
   }
 }

@@ -1,0 +1,51 @@
+import ./model { parse }
+
+const no_effort = Means { effort: 0 }
+
+// Screening would stop most composites before the proofs saw them, so this goes around it.
+test "each proof alone agrees with trial division" {
+  side = each(Side.all)
+  for odd in 1001..12_001 by 2 {
+    factors = enough_factors(nat(odd), side, no_effort) else panic("the neighbor is small")
+    expect (prove_from(nat(odd), side, factors) is :prime) == model.is_prime(odd)
+  }
+}
+
+test "no proof accepts a Carmichael number or a Lucas-Carmichael number" {
+  n = nat(each(1729, 29_341, 1_152_271, 9_624_742_921, 2015, 20_705, 588_455, 139_501_439))
+  side = each(Side.all)
+  factors = enough_factors(n, side, no_effort) else panic("the neighbor is small")
+  expect prove_from(n, side, factors) is not :prime
+}
+
+test "a proof takes factors past the square root" {
+  // 1,020 is 17 * 5 * 4 * 3, and 17 is too little.
+  expect enough_factors(nat(1021), :below, no_effort).map(found => numbers.product_text(found))
+    == "17 * 5"
+}
+
+test "the Mersenne primes are proved from above" {
+  exponents = List
+    .filled_by(200, i => i + 65)
+    .filter(exponent => { decide(minus_one(one.shl(exponent)), no_effort) is :prime })
+
+  expect exponents == [89, 107, 127]
+}
+
+test "the primes 3 * 2^k + 1 are proved from below" {
+  exponents = List
+    .filled_by(200, i => i + 65)
+    .filter(exponent => { decide(plus_one(nat(3).shl(exponent)), no_effort) is :prime })
+
+  expect exponents == [66, 189, 201, 209]
+}
+
+test "a composite that gets through screening is found out" {
+  expect decide(parse("318665857834031151167461"), Means { effort: 1 }) == :not_prime
+}
+
+test "a prime with hard neighbors stays unproved until there's enough effort" {
+  prime = parse("1000000000000000000000000000057")
+  expect decide(prime, no_effort) == :unproved
+  expect decide(prime, Means { effort: 1 }) == :prime
+}
