@@ -29,6 +29,8 @@ pub fn Divisors.new(factors: [Power]) -> Divisors {
 // Returns the position of the target itself.
 pub fn Divisors.whole(self) -> Position { @values.size - 1 }
 
+pub fn Divisors.target(self) -> read Nat { @values[@whole()] }
+
 // Returns the positions of all that divides the divisor at `position`, lowest first.
 pub fn Divisors.dividing(self, position: Position) -> List<Position> {
   var found: List<Position> = [0], digits = position, stride = 1
@@ -44,7 +46,7 @@ pub fn Divisors.dividing(self, position: Position) -> List<Position> {
 
 // Returns none if `n` isn't one of the divisors.
 pub fn Divisors.find(self, n: Nat) -> Position? {
-  if n.is_zero() or not numbers.divides(n, @values[@whole()]) { return none }
+  if n.is_zero() or not numbers.divides(n, @target()) { return none }
 
   var rest = copy n, position = 0, stride = 1
   for factor in @factors {

@@ -77,8 +77,7 @@ fn split(n: Nat, effort: Effort) -> Nat? {
 
 // The rho method is no quicker on the power of a large prime than on any other number.
 fn perfect_root(n: Nat) -> Nat? {
-  max_degree = n.bit_length() / (primes.small_prime_limit.bit_width() - 1)
-  for degree in primes.primes_below(max_degree + 1) {
+  for degree in primes.primes_below(primes.max_large_exponent(n) + 1) {
     base = numbers.root(n, degree)
     if base.pow(degree) == n { return base }
   }

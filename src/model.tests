@@ -11,3 +11,14 @@ pub fn is_prime(n: Int) -> Bool {
 
   true
 }
+
+pub fn totient(n: Int) -> Int {
+  var total = 0
+  for other in 1..=n {
+    if other.gcd(n) == 1 { total += 1 }
+  }
+
+  total
+}
+
+pub fn divisors(n: Int) -> List<Int> { List.filled_by(n, i => i + 1).filter(d => n % d == 0) }

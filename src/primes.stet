@@ -5,7 +5,8 @@ import ./numbers { minus_one, nat, one, small_divides }
 // An unproved number is probably prime, but no answer may rest on it.
 pub type Primality = prime | not_prime | unproved
 
-pub const small_prime_limit = 1024
+const small_prime_bits = 10
+pub const small_prime_limit = 1 << small_prime_bits
 pub const small_primes: List<Int> = primes_below(small_prime_limit)
 
 // No composite below 2^64 passes the Miller-Rabin test for all of these (Jiang and Deng, 2014).
@@ -21,6 +22,9 @@ pub fn primes_below(limit: Size) -> List<Int> {
 
   primes
 }
+
+// Returns an exponent past which the power of any prime that isn't small is above `n`.
+pub fn max_large_exponent(n: Nat) -> Size { n.bit_length() / small_prime_bits }
 
 // Decides every number below 2^64. A larger one is either not prime, or unproved.
 pub fn screen(n: Nat) -> Primality {
