@@ -22,3 +22,30 @@ pub fn totient(n: Int) -> Int {
 }
 
 pub fn divisors(n: Int) -> List<Int> { List.filled_by(n, i => i + 1).filter(d => n % d == 0) }
+
+// Returns each n from 1 to `limit` under its totient, by taking away the numbers that reduce to a
+// smaller denominator: the totients of the divisors of n add up to n.
+pub fn by_totient(limit: Size) -> Map<Int, List<Int>> {
+  var values = List.filled_by(limit + 1, n => n)
+  for d in 1..=limit {
+    for multiple in 2 * d..=limit by d { values[multiple] -= values[d] }
+  }
+
+  by_value(values)
+}
+
+// Returns each n from 1 to `limit` under the sum of `weight` over its divisors.
+pub fn by_divisor_total(limit: Size, weight: fn(Int) -> Int) -> Map<Int, List<Int>> {
+  var values = List.filled(limit + 1, 0)
+  for d in 1..=limit {
+    for multiple in d..=limit by d { values[multiple] += weight(d) }
+  }
+
+  by_value(values)
+}
+
+fn by_value(values: [Int]) -> Map<Int, List<Int>> {
+  var groups = Map<Int, List<Int>>()
+  for n in 1..values.size { groups.get_or_insert(values[n], []).push(n) }
+  groups
+}
