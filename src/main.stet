@@ -2,18 +2,43 @@
 import big { Nat }
 import cli
 import system
+import ./factoring { Effort }
+import ./report { Budget }
 
 // Finds every integer with a given totient, divisor sum or divisor count.
-data Options { target: Text }
+data Options {
+  limit: Size?,                    // print only the first N answers
+  effort: Effort = 10,             // how hard to try each number above 2^64, in about 0.1 s
+  max_divisors: Size = 2_000_000,  // give up on a target with more divisors than this
+  question: Question,
+}
 
-Options is cli.Cli { target as "TARGET" }
+type Question =
+  | totient(target: Text)  // the numbers n that share no factor with exactly TARGET of 1..n
+  | sum(target: Text)      // the numbers whose divisors add up to TARGET
+
+Options is cli.Cli { limit as "-n --limit N", question as "COMMAND" }
 
 fn main() -> u8 {
   options = cli.read<Options>("preimage") catch e { return cli.report(e) }
-  target = Nat.parse_decimal(options.target, system.no_limit) else return cli.report(
+  digits = match options.question {
+    :totient(text) | :sum(text) => text
+  }
+
+  target = Nat.parse_decimal(digits, system.no_limit) else return cli.report(
     cli.invalid("preimage", "TARGET must be a whole number, in digits alone")
   )
 
-  Console.print("{target}")
-  0
+  budget = Budget {
+    limit: options.limit,
+    effort: options.effort,
+    max_divisors: options.max_divisors,
+  }
+
+  verdict = match options.question {
+    :totient(_) => report.invert(:totient, target, budget)
+    :sum(_) => report.invert(:sum, target, budget)
+  }
+
+  verdict.exit_code
 }

@@ -1,0 +1,73 @@
+// Decides what may be said of a list, and words it.
+import big { Nat }
+import ./factoring { Factor }
+
+// A branch that the search couldn't resolve.
+pub type Gap =
+  | unsplit_factor(Nat)
+  | unproved_factor(Nat)
+  | unproved_candidate(Nat)
+  | too_many_divisors(Nat)
+
+// How far a list was printed.
+pub type Extent = nothing_found | all_found | stopped_at_limit
+
+pub table Verdict | exit_code: u8 {
+  complete        | 0
+  limited         | 0
+  no_solution     | 1
+  unresolved      | 3
+}
+
+pub fn judge(gaps: [Gap], extent: Extent) -> Verdict {
+  claim (result is :complete) == (gaps.is_empty() and extent is :all_found)
+  claim (result is :no_solution) == (gaps.is_empty() and extent is :nothing_found)
+  claim (result is :unresolved) == not gaps.is_empty()
+
+  if not gaps.is_empty() { return :unresolved }
+  match extent {
+    :nothing_found => :no_solution
+    :all_found => :complete
+    :stopped_at_limit => :limited
+  }
+}
+
+pub fn factoring_gaps(factors: [Factor]) -> List<Gap> {
+  var gaps = List<Gap>()
+  for factor in factors {
+    match factor.primality {
+      :prime => {}
+      :not_prime => gaps.push(:unsplit_factor(factor.power.base))
+      :unproved => gaps.push(:unproved_factor(factor.power.base))
+    }
+  }
+
+  gaps
+}
+
+// Returns the lines that end a report.
+pub fn closing_lines(gaps: [Gap], extent: Extent) -> List<Text> {
+  var lines = List<Text>()
+  if extent is :stopped_at_limit { lines.push("The list stops here because of --limit.") }
+  match judge(gaps, extent) {
+    :complete => lines.push("The list is complete.")
+    :limited => {}
+    :no_solution => lines.push("There is no solution.")
+    :unresolved => {
+      lines.push("Answers may be missing, because not every branch was resolved:")
+      for gap in gaps { lines.push("  {gap_text(gap)}") }
+    }
+  }
+
+  lines
+}
+
+fn gap_text(gap: Gap) -> Text {
+  advice = "A higher --effort may help."
+  match gap {
+    :unsplit_factor(n) => "The target's factor {n} is composite, but wasn't split. {advice}"
+    :unproved_factor(n) => "The target's factor {n} is probably prime, but wasn't proved. {advice}"
+    :unproved_candidate(n) => "The candidate {n} is probably prime, but wasn't proved. {advice}"
+    :too_many_divisors(n) => "The target has {n} divisors, which is more than --max-divisors."
+  }
+}
