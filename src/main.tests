@@ -29,6 +29,68 @@ test "1 is a solution too" with scenarios {
     """)
 }
 
+test "0 is ruled out" with scenarios {
+  expect_output("sum 0", 1, """
+    Numbers whose divisor sum is 0
+    The divisor sum of a positive integer is at least 1.
+    There is no solution.
+    """)
+}
+
+test "an odd totient is ruled out, however hard it is to factor" with scenarios {
+  target = each("3", "7".repeat(6000))
+  expect_output("totient {target}", 1, """
+    Numbers whose totient is {target}
+    The totient of 1 or 2 is 1, and every other totient is even.
+    There is no solution.
+    """)
+}
+
+test "a target with no candidates is explained" with scenarios {
+  expect_output("sum 10", 1, """
+    Numbers whose divisor sum is 10 = 2 * 5
+    A number's divisor sum is the product of those of its prime powers.
+    No prime power has a divisor sum that divides 10.
+    There is no solution.
+    """)
+}
+
+test "a factor that nothing supplies is named" with scenarios {
+  expect_output("totient 14", 1, """
+    Numbers whose totient is 14 = 2 * 7
+    A number's totient is the product of those of its prime powers.
+    Only these prime powers have a totient that divides 14:
+      2 gives 1
+      2^2 gives 2
+      3 gives 2
+    None of them gives a multiple of 7, which the target is.
+    There is no solution.
+    """)
+}
+
+test "dead ends are named" with scenarios {
+  expect_output("sum 21", 1, """
+    Numbers whose divisor sum is 21 = 3 * 7
+    A number's divisor sum is the product of those of its prime powers.
+    Only these prime powers have a divisor sum that divides 21:
+      2 gives 3
+      2^2 gives 7
+    A solution needs one that gives a multiple of 3, but each is a dead end:
+      2 leaves 7, which the other primes can't make
+    There is no solution.
+    """)
+}
+
+test "finding nothing is no proof while a branch is unresolved" with scenarios {
+  // The target is one less than a prime, which would be a solution.
+  expect_output("totient 1000000000000000000000000000056 --effort 0", 3, """
+    Numbers whose totient is 1000000000000000000000000000056 = 2^3 * 3 * 41666666666666666666666666669
+    Answers may be missing, because not every branch was resolved:
+      The target's factor 41666666666666666666666666669 is composite, but wasn't split. A higher --effort may help.
+      The candidate 1000000000000000000000000000057 is probably prime, but wasn't proved. A higher --effort may help.
+    """)
+}
+
 test "a list that --limit cuts isn't called complete" with scenarios {
   heading = "Numbers whose divisor sum is 24 = 2^3 * 3\nFound 3 solutions.\n"
   cut = "The list stops here because of --limit."

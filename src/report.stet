@@ -9,13 +9,16 @@ import ./divisors { Divisors }
 import ./factoring { Effort, Factor, Means }
 import ./functions { Function }
 import ./numbers { is_less, nat, one, product_text }
+import ./reasons
 import ./search { Search }
 import ./verdicts { Extent, Gap, Verdict }
 
 pub data Budget { limit: Size?, effort: Effort, max_divisors: Size }
 
 pub fn invert(function: Function, target: Nat, budget: Budget) -> Verdict {
-  if target.is_zero() { return conclude([], :nothing_found) }
+  if reasons.at_a_glance(function, target) is some(reason) {
+    return rule_out(function.noun, target, reason)
+  }
 
   factors = factor_target(function.noun, target, budget.effort)
   var gaps = verdicts.factoring_gaps(factors)
@@ -26,19 +29,32 @@ pub fn invert(function: Function, target: Nat, budget: Budget) -> Verdict {
   for number in found.unproved { gaps.push(:unproved_candidate(number)) }
 
   total = counting.count(divisors, found.proved)
-  if total.is_zero() { return conclude(gaps, :nothing_found) }
+  if total.is_zero() {
+    if gaps.is_empty() {
+      for line in reasons.after_search(function, divisors, found.proved) { Console.print(line) }
+    }
+
+    return conclude(gaps, :nothing_found)
+  }
 
   Console.print("Found {total} {if total == one { "solution" } else { "solutions" }}.")
   extent = print_solutions(Checker(function, target), divisors, found.proved, total, budget.limit)
   conclude(gaps, extent)
 }
 
-// Prints the heading.
+fn heading(noun: Str, target: Nat) -> Text { "Numbers whose {noun} is {target}" }
+
+fn rule_out(noun: Str, target: Nat, reason: Str) -> Verdict {
+  Console.print(heading(noun, target))
+  Console.print(reason)
+  conclude([], :nothing_found)
+}
+
+// Also prints the heading, which shows the factors.
 fn factor_target(noun: Str, target: Nat, effort: Effort) -> List<Factor> {
   factors = factoring.factor(target, Means { effort })
   factored = product_text(factors.map(factor => factor.power))
-  is_plain = factored == "{target}"
-  Console.print("Numbers whose {noun} is {target}{if is_plain { "" } else { " = {factored}" }}")
+  Console.print(heading(noun, target) + if factored == "{target}" { "" } else { " = {factored}" })
   factors
 }
 
