@@ -44,6 +44,19 @@ pub fn Divisors.dividing(self, position: Position) -> List<Position> {
   found
 }
 
+// Returns the last of the factors' bases that's in the divisor at `position`.
+pub fn Divisors.largest_base(self, position: Position) -> read Nat {
+  require position > 0
+
+  var digits = position
+  for factor in @factors {
+    digits /= factor.exponent + 1
+    if digits == 0 { return factor.base }
+  }
+
+  panic("the position is past the last divisor")
+}
+
 // Returns none if `n` isn't one of the divisors.
 pub fn Divisors.find(self, n: Nat) -> Position? {
   if n.is_zero() or not numbers.divides(n, @target()) { return none }

@@ -49,3 +49,17 @@ fn by_value(values: [Int]) -> Map<Int, List<Int>> {
   for n in 1..values.size { groups.get_or_insert(values[n], []).push(n) }
   groups
 }
+
+// Returns each way to write `n` as a product of parts from 2 to `ceiling` that never rise, in
+// dictionary order.
+pub fn products(n: Int, ceiling: Int) -> List<List<Int>> {
+  if n == 1 { return [[]] }
+
+  var found = List<List<Int>>()
+  for part in 2..=min(n, ceiling) {
+    if n % part != 0 { continue }
+    for rest in products(n / part, part) { found.push([part] + rest) }
+  }
+
+  found
+}
