@@ -23,6 +23,15 @@ pub fn primes_below(limit: Size) -> List<Int> {
   primes
 }
 
+pub fn first_primes(count: Size) -> List<Int> {
+  var limit = small_prime_limit
+  loop {
+    primes = primes_below(limit)
+    if primes.size >= count { return copy primes[..count] }
+    limit *= 2
+  }
+}
+
 // Returns an exponent past which the power of any prime that isn't small is above `n`.
 pub fn max_large_exponent(n: Nat) -> Size { n.bit_length() / small_prime_bits }
 
