@@ -2,6 +2,7 @@
 import big { Nat }
 import ./functions { Function }
 import ./numbers { Power, is_less, one, zero }
+import ./patterns { Pattern }
 
 pub type Checker { function: Function, target: Nat, last: Nat }
 
@@ -26,4 +27,36 @@ fn is_well_formed(powers: [Power]) -> Bool {
   }
 
   true
+}
+
+pub type PatternChecker { target: Nat, last: List<Nat> }
+
+pub fn PatternChecker.new(target: Nat) -> PatternChecker { PatternChecker { target, last: [] } }
+
+// Returns false if this can't be the next pattern.
+pub fn PatternChecker.accept(edit self, pattern: Pattern) -> Bool {
+  if not has_count(pattern, @target) or not comes_before(@last, pattern.exponents) { return false }
+  @last = pattern.exponents
+  true
+}
+
+// Returns true if the exponents are in their standard order, and give `target` divisors.
+pub fn has_count(pattern: Pattern, target: Nat) -> Bool {
+  var count = one
+  for i, exponent in pattern.exponents {
+    if exponent.is_zero() { return false }
+    if i > 0 and is_less(pattern.exponents[i - 1], exponent) { return false }
+    count = count.mul(numbers.plus_one(exponent))
+  }
+
+  count == target
+}
+
+// Dictionary order.
+fn comes_before(a: [Nat], b: [Nat]) -> Bool {
+  for i in 0..min(a.size, b.size) {
+    if a[i] != b[i] { return is_less(a[i], b[i]) }
+  }
+
+  a.size < b.size
 }

@@ -133,6 +133,57 @@ test "a target with too many divisors isn't said to have no solution" with scena
     """)
 }
 
+test "a divisor count has patterns and a smallest example" with scenarios {
+  expect_output("count 12", 0, """
+    Numbers whose divisor count is 12 = 2^2 * 3
+    There are infinitely many. The smallest is:
+    60 = 2^2 * 3 * 5
+    These are their patterns, for any different primes p1, p2 and so on:
+    p1^2 * p2 * p3
+    p1^3 * p2^2
+    p1^5 * p2
+    p1^11
+    The list is complete.
+    """)
+}
+
+test "the counts 0 and 1 have finite answers" with scenarios {
+  expect_output("count 1", 0, """
+    Numbers whose divisor count is 1
+    Found 1 solution.
+    1 = 1
+    The list is complete.
+    """)
+  expect_output("count 0", 1, """
+    Numbers whose divisor count is 0
+    The divisor count of a positive integer is at least 1.
+    There is no solution.
+    """)
+}
+
+test "the smallest example is given even if its pattern isn't reached" with scenarios {
+  expect_output("count 8 -n 1", 0, """
+    Numbers whose divisor count is 8 = 2^3
+    There are infinitely many. The smallest is:
+    24 = 2^3 * 3
+    These are their patterns, for any different primes p1, p2 and so on:
+    p1 * p2 * p3
+    The list stops here because of --limit.
+    """)
+}
+
+test "an example isn't called the smallest while a factor is unsplit" with scenarios {
+  expect_output("count 18446744073709551617 --effort 0", 3, """
+    Numbers whose divisor count is 18446744073709551617
+    There are infinitely many. The smallest that was found is:
+    2^18446744073709551616
+    These are their patterns, for any different primes p1, p2 and so on:
+    p1^18446744073709551616
+    Answers may be missing, because not every branch was resolved:
+      The target's factor 18446744073709551617 is composite, but wasn't split. A higher --effort may help.
+    """)
+}
+
 test "a wrong command line exits with 2" with scenarios {
   arguments = each("", "sum", "sum -4", "sum 1e9", "sum 6 7", "product 6", "sum 6 -n -1")
   scenarios.run(main, autostart: false, () => {

@@ -1,16 +1,18 @@
 // Answers one question from start to end, and prints the answer as it goes.
 //
-// Only the lines that hold answers begin with a digit, so that a script can pick them out.
+// Only solutions begin with a digit, and only patterns with p1, so that a script can pick them out.
 import big { Nat }
 import ./candidates { Candidate }
-import ./checker { Checker }
+import ./checker { Checker, PatternChecker }
 import ./counting
 import ./divisors { Divisors }
 import ./factoring { Effort, Factor, Means }
 import ./functions { Function }
 import ./numbers { is_less, nat, one, product_text }
+import ./patterns { Patterns }
 import ./reasons
 import ./search { Search }
+import ./smallest
 import ./verdicts { Extent, Gap, Verdict }
 
 pub data Budget { limit: Size?, effort: Effort, max_divisors: Size }
@@ -39,6 +41,32 @@ pub fn invert(function: Function, target: Nat, budget: Budget) -> Verdict {
 
   Console.print("Found {total} {if total == one { "solution" } else { "solutions" }}.")
   extent = print_solutions(Checker(function, target), divisors, found.proved, total, budget.limit)
+  conclude(gaps, extent)
+}
+
+pub fn invert_count(target: Nat, budget: Budget) -> Verdict {
+  noun = "divisor count"
+  if target.is_zero() { return rule_out(noun, target, reasons.for_zero(noun)) }
+
+  factors = factor_target(noun, target, budget.effort)
+  if target == one {
+    Console.print("Found 1 solution.")
+    if budget.limit == 0 { return conclude([], :stopped_at_limit) }
+    Console.print("1 = 1")
+    return conclude([], :all_found)
+  }
+
+  var gaps = verdicts.factoring_gaps(factors)
+  example = smallest.find(factors.map(factor => factor.power))
+  if not checker.has_count(example.pattern, target) { panic("the example is wrong") }
+  description = if gaps.is_empty() { "The smallest is" } else { "The smallest that was found is" }
+  Console.print("There are infinitely many. {description}:")
+  Console.print(example.text())
+  if budget.limit == 0 { return conclude(gaps, :stopped_at_limit) }
+
+  divisors = list_divisors(factors, budget, edit gaps) else return conclude(gaps, :nothing_found)
+  Console.print("These are their patterns, for any different primes p1, p2 and so on:")
+  extent = print_patterns(PatternChecker(target), divisors, budget.limit)
   conclude(gaps, extent)
 }
 
@@ -87,6 +115,18 @@ fn print_solutions(
   }
 
   if nat(shown) != total { panic("the search and the count disagree") }
+  :all_found
+}
+
+fn print_patterns(take checker: PatternChecker, divisors: Divisors, limit: Size?) -> Extent {
+  var patterns = Patterns(divisors), shown = 0
+  while patterns.next() is some(pattern) {
+    if limit == shown { return :stopped_at_limit }
+    if not checker.accept(pattern) { panic("the search proposed a wrong pattern") }
+    Console.print(pattern.text())
+    shown += 1
+  }
+
   :all_found
 }
 
