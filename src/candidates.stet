@@ -56,7 +56,7 @@ fn large_bases_with_sum(sum: Nat) -> List<Nat> {
     // An odd prime's sum has `exponent + 1` odd terms.
     if sum.is_odd() != (exponent % 2 == 0) { continue }
 
-    // The sum lies between p^e and (p + 1)^e, so only its root can be p.
+    // The sum lies between p^e and (p + 1)^e, so only its root can be p. That's at least 2.
     power = Power { base: numbers.root(sum, exponent), exponent }
     if Function.sum.at_power(power) == sum { bases.push(power.base) }
   }

@@ -1,6 +1,6 @@
 // The totient and the divisor sum, run forward on a factored number.
 import big { Nat }
-import ./numbers { Power, minus_one, one, plus_one }
+import ./numbers { Power, minus_one, one }
 
 // The divisor count isn't here. It ignores which primes are used, so patterns.stet inverts it.
 pub table Function | noun: Str {
@@ -9,14 +9,13 @@ pub table Function | noun: Str {
 }
 
 pub fn Function.at_power(self, power: Power) -> Nat {
-  require power.exponent >= 1, not power.base.is_zero()
+  require power.exponent >= 1, numbers.is_less(one, power.base)
 
   match self {
     :totient => power.base.pow(power.exponent - 1).mul(minus_one(power.base))
     :sum => {
-      var total = one
-      for _ in 0..power.exponent { total = plus_one(total.mul(power.base)) }
-      total
+      next_power = power.base.pow(power.exponent + 1)
+      numbers.divide(minus_one(next_power), minus_one(power.base)).quotient
     }
   }
 }

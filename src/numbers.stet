@@ -57,8 +57,15 @@ pub fn divide_out(edit n: Nat, base: Nat) -> Size {
 pub fn root(n: Nat, degree: Size) -> Nat {
   require degree >= 1, not n.is_zero()
 
-  // Newton's method falls toward the root from any guess that's above it.
-  var guess = one.shl(n.bit_length().ceil_div(degree))
+  // Newton's method falls toward the root from any guess that's above it. But it crawls until the
+  // guess is within one part in `degree`, so the first few bits are found by bisection.
+  bits = n.bit_length().ceil_div(degree)
+  var guess = one.shl(bits)
+  for bit in reverse max(bits - degree.bit_width(), 0)..bits {
+    lower = guess.checked_sub(one.shl(bit)) else panic("the guess is above each later bit")
+    if is_less(n, lower.pow(degree)) { guess = lower }
+  }
+
   loop {
     share = divide(n, guess.pow(degree - 1)).quotient
     next = divide(guess.mul(nat(degree - 1)).add(share), nat(degree)).quotient
