@@ -20,3 +20,22 @@ expect_text() {
 
 expect_exit 0 --help
 expect_text out usage
+
+expect_exit 0 totient 4
+grep '^[0-9]' out | cut -d' ' -f1 | tr '\n' ' ' > numbers
+expect_text numbers '5 8 10 12 '
+
+expect_exit 1 totient 14
+expect_text out 'There is no solution.'
+
+expect_exit 2 sum twelve
+expect_text err 'TARGET must be a whole number'
+
+# The product of 2^89 - 1 and 2^107 - 1 is out of reach, and the program has to say so in good time.
+expect_exit 3 sum 100433627766186892221372630609062766858404681029709092356097
+expect_text out "wasn't split"
+
+# 20! is the totient of eight billion numbers, and the first come without a wait for the rest.
+"$PROGRAM" totient 2432902008176640000 | head -n 3 > out
+expect_text out 'Found 8389371542 solutions.'
+expect_text out '2432902011297772771 = 1510913251 * 1610219521'

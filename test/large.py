@@ -1,0 +1,96 @@
+#!/usr/bin/env python3
+# Compares the built program, $PROGRAM, with a plain recursive search, on targets that no scan could
+# reach. The reference shares no method with the program: it tests primes by Euler's criterion, finds
+# roots by bisection, and collects whole sets.
+import math
+import os
+import random
+import subprocess
+from functools import cache
+
+
+def run(*arguments):
+    done = subprocess.run([os.environ["PROGRAM"], *map(str, arguments)], capture_output=True, text=True)
+    assert done.stderr == "", done.stderr
+    return done.returncode, done.stdout.splitlines()
+
+
+@cache
+def is_prime(n):
+    if n < 10**10:
+        return n > 1 and all(n % d for d in range(2, math.isqrt(n) + 1))
+    # Half of all bases give -1 for a prime, and none does for a composite that always gives 1 or -1.
+    roots = set()
+    for base in range(2, 200):
+        roots.add(pow(base, (n - 1) // 2, n))
+        if not roots <= {1, n - 1}:
+            return False
+    return n - 1 in roots
+
+
+def at_power(function, p, e):
+    return p**e - p ** (e - 1) if function == "totient" else sum(p**i for i in range(e + 1))
+
+
+def powers_with_value(function, value):
+    for e in range(1, value.bit_length() + 2):
+        low, high = 2, 2 << (value.bit_length() // e + 1)
+        while low < high:
+            middle = (low + high) // 2
+            low, high = (middle + 1, high) if at_power(function, middle, e) < value else (low, middle)
+        if at_power(function, low, e) == value and is_prime(low):
+            yield low, e
+
+
+def reference(function, factors):
+    divisors = [1]
+    for p, e in factors.items():
+        divisors = [d * p**i for d in divisors for i in range(e + 1)]
+    powers = sorted((p, e, d) for d in divisors for p, e in powers_with_value(function, d))
+
+    @cache
+    def making(left, below):
+        found = [(1, "")] if left == 1 else []
+        for p, e, d in powers:
+            if p >= below:
+                break
+            if left % d == 0:
+                term = f"{p}^{e}" if e > 1 else f"{p}"
+                found += [(n * p**e, f"{text} * {term}") for n, text in making(left // d, p)]
+        return found
+
+    return [f"{n} = {text[3:] or 1}" for n, text in sorted(making(max(divisors), math.inf))]
+
+
+def compare(function, factors):
+    target = math.prod(p**e for p, e in factors.items())
+    expected = reference(function, factors)
+    code, lines = run(function, target)
+    assert [line for line in lines if line[0].isdigit()] == expected, (function, target)
+    ending = (0, "The list is complete.") if expected else (1, "There is no solution.")
+    assert (code, lines[-1]) == ending, (function, target)
+
+
+random.seed(1)
+for function in ["totient", "sum"]:
+    compare(function, {2: 10, 3: 5, 5: 2, 7: 1, 11: 1})  # 12!
+    compare(function, {2: 128})
+    compare(function, {2: 4, 3: 50})
+    compare(function, {2: 3, 3: 2, 2**89 - 1: 2})
+    for _ in range(25):
+        primes = random.sample([3, 5, 7, 13, 31, 1031, 65537, 1000003, 2**31 - 1], 3)
+        compare(function, {2: random.randint(1, 5)} | {p: random.randint(1, 2) for p in primes})
+
+# A long list comes out whole and in order. Its length is from OEIS A055506.
+code, lines = run("totient", math.factorial(14))
+numbers = [int(line.split()[0]) for line in lines if line[0].isdigit()]
+assert (code, len(numbers), lines[-1]) == (0, 696647, "The list is complete.")
+assert all(a < b for a, b in zip(numbers, numbers[1:]))
+
+# The Fermat numbers past the fifth are composite, so a large power of two has just 32 solutions.
+code, lines = run("totient", 2**1000)
+assert (code, lines[1], lines[-1]) == (0, "Found 32 solutions.", "The list is complete.")
+
+# There's a pattern for each partition of 50.
+code, lines = run("count", 2**50)
+assert (code, sum(line.startswith("p1") for line in lines)) == (0, 204226)
