@@ -74,15 +74,29 @@ pub fn root(n: Nat, degree: Size) -> Nat {
   }
 }
 
+pub spec fn Power.value(self) -> Int { big.power(@base.value(), @exponent) }
+
 pub fn Power.number(self) -> Nat { @base.pow(@exponent) }
 
 pub fn Power.text(self) -> Text {
   if @exponent == 1 { "{@base}" } else { "{@base}^{@exponent}" }
 }
 
+pub spec fn product_value(powers: [Power]) -> Int {
+  last = powers.last() else return 1
+  product_value(powers[..powers.size - 1]) * last.value()
+}
+
 pub fn product(powers: [Power]) -> Nat {
+  claim result.value() == product_value(powers)
+
   var total = one
-  for power in powers { total = total.mul(power.number()) }
+  for done, power in powers {
+    invariant total.value() == product_value(powers[..done])
+
+    total = total.mul(power.number())
+  }
+
   total
 }
 
