@@ -16,25 +16,35 @@ pub data Factor { power: Power, primality: Primality }
 // The rho method takes a gcd once in this many steps, since that costs far more than a step.
 const batch_size = 128
 
-// Returns factors whose product is `n`, with the smallest base first.
+spec fn product_value(factors: [Factor]) -> Int {
+  numbers.product_value(factors.map(found => found.power))
+}
+
+// Returns the factors with the smallest base first.
 pub fn factor(n: Nat, means: Means) -> List<Factor> {
   require not n.is_zero()
+  claim product_value(result) == n.value()
 
   var factors = List<Factor>(), rest = copy n
   for prime in primes.small_primes {
-    if numbers.small_divides(prime, rest) { factors.push(extract(edit rest, nat(prime), :prime)) }
+    invariant product_value(factors) * rest.value() == n.value()
+
+    if numbers.small_divides(prime, rest) { extract(edit factors, edit rest, nat(prime), :prime) }
   }
 
   for prime in means.known_primes {
-    if numbers.divides(prime, rest) { factors.push(extract(edit rest, prime, :prime)) }
+    invariant product_value(factors) * rest.value() == n.value()
+
+    if numbers.divides(prime, rest) { extract(edit factors, edit rest, prime, :prime) }
   }
 
   while rest != one {
+    invariant product_value(factors) * rest.value() == n.value()
+
     (base, primality) = find_base(rest, means)
-    factors.push(extract(edit rest, base, primality))
+    extract(edit factors, edit rest, base, primality)
   }
 
-  factors.sort_with((a, b) => is_less(a.power.base, b.power.base))
   factors
 }
 
@@ -43,9 +53,17 @@ pub fn proved(factors: [Factor]) -> List<Power> {
   factors.filter(found => found.primality is :prime).map(found => found.power)
 }
 
-fn extract(edit rest: Nat, base: Nat, primality: Primality) -> Factor {
-  exponent = numbers.divide_out(edit rest, base)
-  Factor { power: Power { base, exponent }, primality }
+// Moves the whole power of `base` from `rest` to its place among the factors.
+fn extract(edit factors: List<Factor>, edit rest: Nat, base: Nat, primality: Primality) {
+  claim product_value(factors) * rest.value() == product_value(old factors) * (old rest).value()
+
+  power = Power { base, exponent: numbers.divide_out(edit rest, base) }
+  at = factors.partition_point(found => is_less(found.power.base, base))
+  spec powers = factors.map(found => found.power)
+  proof numbers.product_with_one_more(powers, at, power)
+  spec expected = powers[..at] + [power] + powers[at..]
+  factors.insert(at, Factor { power, primality })
+  prove factors.map(found => found.power) == expected
 }
 
 // Returns a divisor of `n` that's above 1, and can't be split any further.

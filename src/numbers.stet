@@ -43,9 +43,12 @@ pub fn small_divides(divisor: Int, n: Nat) -> Bool {
 // Divides `n` by `base` as often as that's exact, and returns how often that was.
 pub fn divide_out(edit n: Nat, base: Nat) -> Size {
   require not n.is_zero(), is_less(one, base)
+  claim n.value() * big.power(base.value(), result) == (old n).value()
 
   var exponent = 0
   loop {
+    invariant n.value() * big.power(base.value(), exponent) == (old n).value()
+
     division = divide(n, base)
     if not division.remainder.is_zero() { return exponent }
     n = division.quotient
@@ -85,6 +88,19 @@ pub fn Power.text(self) -> Text {
 pub spec fn product_value(powers: [Power]) -> Int {
   last = powers.last() else return 1
   product_value(powers[..powers.size - 1]) * last.value()
+}
+
+proof fn product_of_parts(a: [Power], b: [Power]) {
+  claim product_value(a + b) == product_value(a) * product_value(b)
+}
+
+pub proof fn product_with_one_more(powers: [Power], at: Int, power: Power) {
+  require 0 <= at <= powers.size
+  claim product_value(powers[..at] + [power] + powers[at..])
+    == product_value(powers) * power.value()
+
+  product_of_parts(powers[..at] + [power], powers[at..])
+  product_of_parts(powers[..at], powers[at..])
 }
 
 pub fn product(powers: [Power]) -> Nat {

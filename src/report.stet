@@ -17,7 +17,20 @@ import ./verdicts { Extent, Gap, Verdict }
 
 pub data Budget { limit: Size?, effort: Effort, max_divisors: Size }
 
+spec fn is_fully_factored(factors: [Factor]) -> Bool {
+  every factor in factors { factor.primality is :prime }
+}
+
 pub fn invert(function: Function, target: Nat, budget: Budget) -> Verdict {
+  // A final verdict has a reason that needs no search, or a search with every branch resolved.
+  claim if result.is_final() {
+    reasons.at_a_glance returned some(_)
+      or (any factor_target returned factors { is_fully_factored(factors) }
+        and any candidates.find returned found { found.unproved.is_empty() })
+  }
+
+  claim if result is :complete { print_solutions returned :all_found }
+
   if reasons.at_a_glance(function, target) is some(reason) {
     return rule_out(function.noun, target, reason)
   }
@@ -45,6 +58,13 @@ pub fn invert(function: Function, target: Nat, budget: Budget) -> Verdict {
 }
 
 pub fn invert_count(target: Nat, budget: Budget) -> Verdict {
+  claim if result is :complete and target != one {
+    any factor_target returned factors { is_fully_factored(factors) }
+      and print_patterns returned :all_found
+  }
+
+  claim (result is :no_solution) == (target.value() == 0)
+
   noun = "divisor count"
   if target.is_zero() { return rule_out(noun, target, reasons.for_zero(noun)) }
 

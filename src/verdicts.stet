@@ -19,6 +19,9 @@ pub table Verdict | exit_code: u8 {
   unresolved      | 3
 }
 
+// Whether the verdict says that nothing is missing.
+pub spec fn Verdict.is_final(self) -> Bool { self is :complete | :no_solution }
+
 pub fn judge(gaps: [Gap], extent: Extent) -> Verdict {
   claim (result is :complete) == (gaps.is_empty() and extent is :all_found)
   claim (result is :no_solution) == (gaps.is_empty() and extent is :nothing_found)
@@ -33,8 +36,12 @@ pub fn judge(gaps: [Gap], extent: Extent) -> Verdict {
 }
 
 pub fn factoring_gaps(factors: [Factor]) -> List<Gap> {
+  claim result.is_empty() == every factor in factors { factor.primality is :prime }
+
   var gaps = List<Gap>()
-  for factor in factors {
+  for done, factor in factors {
+    invariant gaps.is_empty() == every earlier in factors[..done] { earlier.primality is :prime }
+
     match factor.primality {
       :prime => {}
       :not_prime => gaps.push(:unsplit_factor(factor.power.base))
