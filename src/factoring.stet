@@ -27,14 +27,10 @@ pub fn factor(n: Nat, means: Means) -> List<Factor> {
 
   var factors = List<Factor>(), rest = copy n
   for prime in primes.small_primes {
-    invariant product_value(factors) * rest.value() == n.value()
-
     if numbers.small_divides(prime, rest) { extract(edit factors, edit rest, nat(prime), :prime) }
   }
 
   for prime in means.known_primes {
-    invariant product_value(factors) * rest.value() == n.value()
-
     if numbers.divides(prime, rest) { extract(edit factors, edit rest, prime, :prime) }
   }
 

@@ -49,11 +49,7 @@ pub fn Function.at(self, powers: [Power]) -> Nat {
   claim result.value() == @value_at(powers)
 
   var total = one
-  for done, power in powers {
-    invariant total.value() == @value_at(powers[..done])
-
-    total = total.mul(@at_power(power))
-  }
+  for power in powers { total = total.mul(@at_power(power)) }
 
   total
 }

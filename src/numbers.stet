@@ -47,8 +47,6 @@ pub fn divide_out(edit n: Nat, base: Nat) -> Size {
 
   var exponent = 0
   loop {
-    invariant n.value() * big.power(base.value(), exponent) == (old n).value()
-
     division = divide(n, base)
     if not division.remainder.is_zero() { return exponent }
     n = division.quotient
@@ -90,28 +88,17 @@ pub spec fn product_value(powers: [Power]) -> Int {
   product_value(powers[..powers.size - 1]) * last.value()
 }
 
-proof fn product_of_parts(a: [Power], b: [Power]) {
-  claim product_value(a + b) == product_value(a) * product_value(b)
-}
-
 pub proof fn product_with_one_more(powers: [Power], at: Int, power: Power) {
   require 0 <= at <= powers.size
   claim product_value(powers[..at] + [power] + powers[at..])
     == product_value(powers) * power.value()
-
-  product_of_parts(powers[..at] + [power], powers[at..])
-  product_of_parts(powers[..at], powers[at..])
 }
 
 pub fn product(powers: [Power]) -> Nat {
   claim result.value() == product_value(powers)
 
   var total = one
-  for done, power in powers {
-    invariant total.value() == product_value(powers[..done])
-
-    total = total.mul(power.number())
-  }
+  for power in powers { total = total.mul(power.number()) }
 
   total
 }

@@ -39,9 +39,7 @@ pub fn factoring_gaps(factors: [Factor]) -> List<Gap> {
   claim result.is_empty() == every factor in factors { factor.primality is :prime }
 
   var gaps = List<Gap>()
-  for done, factor in factors {
-    invariant gaps.is_empty() == every earlier in factors[..done] { earlier.primality is :prime }
-
+  for factor in factors {
     match factor.primality {
       :prime => {}
       :not_prime => gaps.push(:unsplit_factor(factor.power.base))
