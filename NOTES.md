@@ -18,3 +18,13 @@
 5. The factorization beside an answer multiplies out to it, and its factors really are primes.
 6. When there are infinitely many answers, I get each exponent pattern once, and no answer is
    smaller than the one that's called the smallest.
+
+## Other rules
+- A target is written in decimal digits alone. 0 is a question with no solution, and a negative
+  number is a wrong command line.
+- Only solutions and the smallest example begin with a digit, and only patterns begin with `p1`.
+- A pattern has its largest exponent first, and patterns come in dictionary order of their exponents.
+- A smallest example of more than 10,000 digits, such as 2^1000000006, is shown only as a product.
+- While a factor of a divisor count is in doubt, the example is only "the smallest that was found".
+- A `--limit` that leaves nothing out doesn't stop a list from being called complete.
+- `--effort` counts steps and not time, so a command prints the same on every machine.
