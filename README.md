@@ -67,7 +67,7 @@ A branch is unresolved if a factor of the target can't be split, if a large prim
 prime, or if the target has too many divisors. No answer rests on a prime that's merely probable.
 
 The first answers for a target below 2^64 take a few seconds at most, as do those for 10^100. Time
-grows with the target's divisors, so 25! takes about a minute. A list of solutions also takes memory
+grows with the target's divisors, so 25! takes about 80 s. A list of solutions also takes memory
 as it goes: the 16 million whose totient is 16! take 45 s and 1 GB.
 
 ## How it's checked
