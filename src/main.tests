@@ -172,6 +172,26 @@ test "the smallest example is given even if its pattern isn't reached" with scen
     """)
 }
 
+test "patterns are called complete just when --limit leaves none out" with scenarios {
+  limit = each(0..=5)
+  patterns: List<Text> = ["p1^2 * p2 * p3", "p1^3 * p2^2", "p1^5 * p2", "p1^11"]
+  var lines: List<Text> = [
+    "Numbers whose divisor count is 12 = 2^2 * 3",
+    "There are infinitely many. The smallest is:",
+    "60 = 2^2 * 3 * 5",
+  ]
+
+  if limit > 0 {
+    lines.push("These are their patterns, for any different primes p1, p2 and so on:")
+  }
+
+  lines.extend(patterns.first_items(limit))
+  lines.push(
+    if limit < 4 { "The list stops here because of --limit." } else { "The list is complete." }
+  )
+  expect_output("count 12 -n {limit}", 0, lines.join("\n"))
+}
+
 test "an example isn't called the smallest while a factor is unsplit" with scenarios {
   expect_output("count 18446744073709551617 --effort 0", 3, """
     Numbers whose divisor count is 18446744073709551617

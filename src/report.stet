@@ -8,7 +8,7 @@ import ./counting
 import ./divisors { Divisors }
 import ./factoring { Effort, Factor, Means }
 import ./functions { Function }
-import ./numbers { is_less, nat, one, product_text }
+import ./numbers { Power, is_less, nat, one, product_text }
 import ./patterns { Patterns }
 import ./reasons
 import ./search { Search }
@@ -124,13 +124,31 @@ fn print_solutions(
   total: Nat,
   limit: Size?,
 ) -> Extent {
+  // It prints what the checker accepts, and nothing else.
+  claim before Console.print(line) {
+    last Checker.accept(_, powers) returned some(number) and line == solution_line(number, powers)
+  }
+
+  claim before Console.print(_) { Console.print.calls.size + 1 == Checker.accept.calls.size }
+  claim before Console.print(_) { limit is not some(most) or Console.print.calls.size < most }
+  claim result is not :nothing_found
+  claim if result is :all_found {
+    last Search.next returned none and Console.print.calls.size == total.value()
+  }
+
+  claim if result is :stopped_at_limit {
+    limit is some(most)
+      and Console.print.calls.size == most
+      and (most == 0 or last Search.next returned some(_))
+  }
+
   if limit == 0 { return :stopped_at_limit }  // Setting up a search takes longer than counting.
 
   var search = Search(divisors, candidates), shown = 0
   while search.next() is some(powers) {
     if limit == shown { return :stopped_at_limit }
     number = checker.accept(powers) else panic("the search proposed a wrong answer")
-    Console.print("{number} = {product_text(powers)}")
+    Console.print(solution_line(number, powers))
     shown += 1
   }
 
@@ -138,7 +156,26 @@ fn print_solutions(
   :all_found
 }
 
+fn solution_line(number: Nat, powers: [Power]) -> Text { "{number} = {product_text(powers)}" }
+
 fn print_patterns(take checker: PatternChecker, divisors: Divisors, limit: Size?) -> Extent {
+  // It prints what the checker accepts, and nothing else.
+  claim before Console.print(line) {
+    last PatternChecker.accept(_, pattern) returned true and line == pattern.text()
+  }
+
+  claim before Console.print(_) {
+    Console.print.calls.size + 1 == PatternChecker.accept.calls.size
+  }
+
+  claim before Console.print(_) { limit is not some(most) or Console.print.calls.size < most }
+  claim Console.print.calls.size + 1 == Patterns.next.calls.size
+  claim result is not :nothing_found
+  claim if result is :all_found { last Patterns.next returned none }
+  claim if result is :stopped_at_limit {
+    limit is some(most) and Console.print.calls.size == most and last Patterns.next returned some(_)
+  }
+
   var patterns = Patterns(divisors), shown = 0
   while patterns.next() is some(pattern) {
     if limit == shown { return :stopped_at_limit }
