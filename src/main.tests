@@ -204,6 +204,41 @@ test "an example isn't called the smallest while a factor is unsplit" with scena
     """)
 }
 
+test "--limit 0 doesn't hide an unsplit factor of a divisor count" with scenarios {
+  expect_output("count 18446744073709551617 --effort 0 -n 0", 3, """
+    Numbers whose divisor count is 18446744073709551617
+    There are infinitely many. The smallest that was found is:
+    2^18446744073709551616
+    The list stops here because of --limit.
+    Answers may be missing, because not every branch was resolved:
+      The target's factor 18446744073709551617 is composite, but wasn't split. A higher --effort may help.
+    """)
+}
+
+test "the count 1 is complete only once its solution is listed" with scenarios {
+  heading = "Numbers whose divisor count is 1\nFound 1 solution.\n"
+  expect_output("count 1 -n 0", 0, "{heading}The list stops here because of --limit.")
+  expect_output("count 1 -n 1", 0, "{heading}1 = 1\nThe list is complete.")
+}
+
+test "--limit isn't blamed for a divisor count that has too many divisors" with scenarios {
+  expect_output("count 12 --max-divisors 5{each("", " -n 2")}", 3, """
+    Numbers whose divisor count is 12 = 2^2 * 3
+    There are infinitely many. The smallest is:
+    60 = 2^2 * 3 * 5
+    Answers may be missing, because not every branch was resolved:
+      The target has 6 divisors, which is more than --max-divisors.
+    """)
+}
+
+test "a target with exactly --max-divisors divisors is answered" with scenarios {
+  command = each("totient", "sum", "count")
+  scenarios.run(main, autostart: false, () => {
+    result = run_command("{command} 24 --max-divisors 8")
+    expect result.exit_code == 0 and result == run_command("{command} 24")
+  })
+}
+
 test "a wrong command line exits with 2" with scenarios {
   arguments = each("", "sum", "sum -4", "sum 1e9", "sum 6 7", "product 6", "sum 6 -n -1")
   scenarios.run(main, autostart: false, () => {

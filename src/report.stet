@@ -2,6 +2,7 @@
 //
 // Only solutions begin with a digit, and only patterns with p1, so that a script can pick them out.
 import big { Nat }
+import io
 import ./candidates { Candidate }
 import ./checker { Checker, PatternChecker }
 import ./counting
@@ -21,6 +22,12 @@ spec fn is_fully_factored(factors: [Factor]) -> Bool {
   every factor in factors { factor.primality is :prime }
 }
 
+// Whether a factor of the target was left in doubt, or its divisors were too many to list.
+spec fn has_gap_in_divisors() -> Bool {
+  (last factor_target returned factors and not is_fully_factored(factors))
+    or list_divisors returned none
+}
+
 pub fn invert(function: Function, target: Nat, budget: Budget) -> Verdict {
   // A final verdict has a reason that needs no search, or a search with every branch resolved.
   claim if result.is_final() {
@@ -30,6 +37,16 @@ pub fn invert(function: Function, target: Nat, budget: Budget) -> Verdict {
   }
 
   claim if result is :complete { print_solutions returned :all_found }
+  claim (result is :unresolved)
+    == (has_gap_in_divisors()
+      or any candidates.find returned found { not found.unproved.is_empty() })
+
+  // The limit is blamed only if it left something out.
+  claim before conclude(_, extent) {
+    (extent is :stopped_at_limit) == (print_solutions returned :stopped_at_limit)
+  }
+
+  claim conclude.calls.size == 1 and last conclude returned verdict and verdict == result
 
   if reasons.at_a_glance(function, target) is some(reason) {
     return rule_out(function.noun, target, reason)
@@ -64,24 +81,31 @@ pub fn invert_count(target: Nat, budget: Budget) -> Verdict {
   }
 
   claim (result is :no_solution) == (target.value() == 0)
+  claim if result is :complete and target == one { Console.print("1 = 1") called }
+  claim if budget.limit == 0 { result is not :complete }
+  claim (result is :unresolved) == has_gap_in_divisors()
+
+  // The limit is blamed only if it left something out.
+  claim before conclude(_, extent) {
+    (extent is :stopped_at_limit)
+      == ((budget.limit == 0 and target.value() > 0) or print_patterns returned :stopped_at_limit)
+  }
+
+  claim conclude.calls.size == 1 and last conclude returned verdict and verdict == result
 
   noun = "divisor count"
   if target.is_zero() { return rule_out(noun, target, reasons.for_zero(noun)) }
 
   factors = factor_target(noun, target, budget.effort)
+  var gaps = verdicts.factoring_gaps(factors)
   if target == one {
     Console.print("Found 1 solution.")
-    if budget.limit == 0 { return conclude([], :stopped_at_limit) }
+    if budget.limit == 0 { return conclude(gaps, :stopped_at_limit) }
     Console.print("1 = 1")
-    return conclude([], :all_found)
+    return conclude(gaps, :all_found)
   }
 
-  var gaps = verdicts.factoring_gaps(factors)
-  example = smallest.find(factors.map(factor => factor.power))
-  if not checker.has_count(example.pattern, target) { panic("the example is wrong") }
-  description = if gaps.is_empty() { "The smallest is" } else { "The smallest that was found is" }
-  Console.print("There are infinitely many. {description}:")
-  Console.print(example.text())
+  print_example(factors, target)
   if budget.limit == 0 { return conclude(gaps, :stopped_at_limit) }
 
   divisors = list_divisors(factors, budget, edit gaps) else return conclude(gaps, :nothing_found)
@@ -107,6 +131,11 @@ fn factor_target(noun: Str, target: Nat, effort: Effort) -> List<Factor> {
 }
 
 fn list_divisors(factors: [Factor], budget: Budget, edit gaps: List<Gap>) -> Divisors? {
+  spec divisor_count = divisors.count(factors.map(factor => factor.power))
+  claim (result is none) == (divisor_count.value() > budget.max_divisors)
+  claim gaps
+    == if result is none { old gaps + [:too_many_divisors(divisor_count)] } else { old gaps }
+
   powers = factors.map(factor => factor.power)
   count = divisors.count(powers)
   if is_less(nat(budget.max_divisors), count) {
@@ -158,6 +187,15 @@ fn print_solutions(
 
 fn solution_line(number: Nat, powers: [Power]) -> Text { "{number} = {product_text(powers)}" }
 
+fn print_example(factors: [Factor], target: Nat) {
+  example = smallest.find(factors.map(factor => factor.power))
+  if not checker.has_count(example.pattern, target) { panic("the example is wrong") }
+  is_sure = verdicts.factoring_gaps(factors).is_empty()
+  description = if is_sure { "The smallest is" } else { "The smallest that was found is" }
+  Console.print("There are infinitely many. {description}:")
+  Console.print(example.text())
+}
+
 fn print_patterns(take checker: PatternChecker, divisors: Divisors, limit: Size?) -> Extent {
   // It prints what the checker accepts, and nothing else.
   claim before Console.print(line) {
@@ -188,6 +226,9 @@ fn print_patterns(take checker: PatternChecker, divisors: Divisors, limit: Size?
 }
 
 fn conclude(gaps: [Gap], extent: Extent) -> Verdict {
+  claim result == verdicts.judge(gaps, extent)
+  claim io.printed() == verdicts.closing_lines(gaps, extent).flat_map(line => "{line}\n".bytes)
+
   for line in verdicts.closing_lines(gaps, extent) { Console.print(line) }
   verdicts.judge(gaps, extent)
 }

@@ -52,6 +52,10 @@ pub fn factoring_gaps(factors: [Factor]) -> List<Gap> {
 
 // Returns the lines that end a report.
 pub fn closing_lines(gaps: [Gap], extent: Extent) -> List<Text> {
+  claim result.has("The list is complete.") == (judge(gaps, extent) is :complete)
+  claim result.has("There is no solution.") == (judge(gaps, extent) is :no_solution)
+  claim result.has("The list stops here because of --limit.") == (extent is :stopped_at_limit)
+
   var lines = List<Text>()
   if extent is :stopped_at_limit { lines.push("The list stops here because of --limit.") }
   match judge(gaps, extent) {
