@@ -20,6 +20,9 @@ type Group = residues | quadratic(d: Nat)
 const max_base = 1000
 
 pub fn decide(n: Nat, means: Means) -> Primality {
+  // No large number is called prime on the word of the screening alone.
+  claim if result is :prime and n.bit_length() > 64 { prove_from(n) returned :prime }
+
   screened = primes.screen(n)
   if screened is not :unproved { return screened }
 
@@ -46,6 +49,12 @@ fn neighbor(n: Nat, side: Side) -> Nat {
 
 // Returns as few proved factors of the neighbor as a proof needs, or none if they're too few.
 fn enough_factors(n: Nat, side: Side, means: Means) -> List<Power>? {
+  // A prime in n could be as small as F - 1, and there mustn't be room for two of those.
+  claim if result is some(factors) {
+    least = numbers.product_value(factors) - 1
+    least * least > n.value()
+  }
+
   var powers = factoring.proved(factoring.factor(neighbor(n, side), means))
   powers.sort_with((a, b) => is_less(b.number(), a.number()))
   for count in 1..=powers.size {
@@ -58,6 +67,10 @@ fn enough_factors(n: Nat, side: Side, means: Means) -> List<Power>? {
 }
 
 fn prove_from(n: Nat, side: Side, factors: [Power]) -> Primality {
+  claim if result is :prime {
+    every factor in factors { check_factor(n, _, _, factor.base) returned :prime }
+  }
+
   group: Group = match side {
     :below => :residues
     :above => :quadratic(find_nonsquare(n) else return :unproved)

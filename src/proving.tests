@@ -24,6 +24,14 @@ test "a proof takes factors past the square root" {
     == "17 * 5"
 }
 
+test "factors that are only just past the square root aren't enough" {
+  // Both primes of 899 = 29 * 31 are 1 or -1 modulo 30, though 30^2 is above it. So a proof for 271
+  // can't stop at the 17 in 272, and nor can one for 273.
+  (n, side) = each((271, Side.above), (273, Side.below))
+  expect enough_factors(nat(n), side, no_effort).map(found => numbers.product_text(found))
+    == "17 * 2^4"
+}
+
 test "the Mersenne primes are proved from above" {
   exponents = List
     .filled_by(200, i => i + 65)
