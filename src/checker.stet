@@ -1,21 +1,14 @@
 // Checks each answer before it's printed, without relying on the search that proposed it.
 import big { Nat }
 import ./functions { Function }
-import ./numbers { Power, is_less, one, zero }
+import ./numbers { Power, is_canonical, is_less, one, zero }
 import ./patterns { Pattern }
+import ./theory { Wholes, is_pattern_for }
 
 pub type Checker { function: Function, target: Nat, last: Nat }
 
 pub fn Checker.new(function: Function, target: Nat) -> Checker {
   Checker { function, target, last: zero }
-}
-
-// No base is repeated, and none is there for nothing.
-spec fn is_canonical(powers: [Power]) -> Bool {
-  every i in 0..powers.size {
-    powers[i].exponent >= 1
-      and powers[i].base.value() > if i == 0 { 1 } else { powers[i - 1].base.value() }
-  }
 }
 
 // Returns the number that has these factors, or none if it can't be the next answer. It takes the
@@ -26,6 +19,12 @@ pub fn Checker.accept(edit self, powers: [Power]) -> Nat? {
       and @function.value_at(powers) == @target.value()
       and numbers.product_value(powers) > (old @last).value())
   claim if result is some(number) { number.value() == numbers.product_value(powers) }
+  claim if result is some(number) and numbers.has_prime_bases(powers) {
+    @function.value_of(number.value()) == @target.value()
+  } by {
+    functions.formula_meets_definition(@function, powers)
+  }
+
   claim self == Checker { ..old self, last: result else old @last }
 
   if not is_well_formed(powers) or @function.at(powers).compare(@target) != 0 { return none }
@@ -52,32 +51,38 @@ pub fn PatternChecker.new(target: Nat) -> PatternChecker { PatternChecker { targ
 
 // Returns false if this can't be the next pattern.
 pub fn PatternChecker.accept(edit self, pattern: Pattern) -> Bool {
-  claim if result { divisor_count(pattern.exponents) == @target.value() }
+  claim if result { is_pattern_for(pattern.parts(), @target.value()) }
+
+  // Whichever different primes go in the pattern, the number has that many divisors.
+  claim every primes: Wholes {
+    if result
+        and theory.are_different_primes(primes.values)
+        and primes.values.size == pattern.exponents.size {
+      theory.divisor_count(theory.number_for(primes.values, pattern.parts())) == @target.value()
+    }
+  } by {
+    theory.parts_multiply_to_count(primes.values, pattern.parts())
+  }
 
   if not has_count(pattern, @target) or not comes_before(@last, pattern.exponents) { return false }
   @last = pattern.exponents
   true
 }
 
-// A divisor has each prime to some power from 0 to its exponent.
-spec fn divisor_count(exponents: [Nat]) -> Int {
-  last = exponents.last() else return 1
-  divisor_count(exponents[..exponents.size - 1]) * (last.value() + 1)
-}
-
 // Returns true if the exponents are in their standard order, and give `target` divisors.
 pub fn has_count(pattern: Pattern, target: Nat) -> Bool {
-  claim if result { divisor_count(pattern.exponents) == target.value() }
+  claim result == is_pattern_for(pattern.parts(), target.value())
 
   var count = one
   for i, exponent in pattern.exponents {
-    invariant count.value() == divisor_count(pattern.exponents[..i])
+    invariant is_pattern_for(pattern.parts()[..i], count.value())
 
     if exponent.is_zero() { return false }
     if i > 0 and is_less(pattern.exponents[i - 1], exponent) { return false }
     count = count.mul(numbers.plus_one(exponent))
   }
 
+  proof count.equals_by_value(target)
   count == target
 }
 

@@ -1,6 +1,7 @@
 // The totient and the divisor sum, run forward on a factored number.
 import big { Nat }
 import ./numbers { Power, minus_one, one }
+import ./theory
 
 // The divisor count isn't here. It ignores which primes are used, so patterns.stet inverts it.
 pub table Function | noun: Str {
@@ -8,15 +9,19 @@ pub table Function | noun: Str {
   sum              | "divisor sum"
 }
 
-// The divisors of p^e are 1, p and so on up to p^e.
-pub spec fn sum_of_powers(p: Int, e: Int) -> Int {
-  if e <= 0 { 1 } else { sum_of_powers(p, e - 1) + big.power(p, e) }
+// The function's value by its definition, with no factoring.
+pub spec fn Function.value_of(self, n: Int) -> Int {
+  opaque
+  match self {
+    :totient => theory.totient(n)
+    :sum => theory.divisor_sum(n)
+  }
 }
 
 pub spec fn Function.value_at_power(self, p: Int, e: Int) -> Int {
   match self {
     :totient => big.power(p, e) - big.power(p, e - 1)  // All but the multiples of p.
-    :sum => sum_of_powers(p, e)
+    :sum => theory.sum_of_powers(p, e)
   }
 }
 
@@ -26,9 +31,26 @@ pub spec fn Function.value_at(self, powers: [Power]) -> Int {
   @value_at(powers[..powers.size - 1]) * @value_at_power(last.base.value(), last.exponent)
 }
 
-proof fn geometric_series(p: Int, e: Int) {
-  require e >= 0
-  claim sum_of_powers(p, e) * (p - 1) == big.power(p, e + 1) - 1
+pub proof fn with_new_prime(function: Function, p: Int, e: Int, m: Int) {
+  require theory.is_prime(p), e >= 1, m > 0, not theory.is_divisor(p, m)
+  claim function.value_of(m * big.power(p, e))
+    == function.value_of(m) * function.value_at_power(p, e)
+
+  theory.totient_with_new_prime(p, e, m)
+  theory.divisors_with_new_prime(p, e, m)
+}
+
+pub proof fn formula_meets_definition(function: Function, powers: [Power]) {
+  require numbers.is_canonical(powers), numbers.has_prime_bases(powers)
+  claim function.value_at(powers) == function.value_of(numbers.product_value(powers))
+
+  theory.values_at_one()
+  if powers.last() is some(last) {
+    rest = powers[..powers.size - 1]
+    formula_meets_definition(function, rest)
+    numbers.primes_of_product(last.base.value(), rest)
+    with_new_prime(function, last.base.value(), last.exponent, numbers.product_value(rest))
+  }
 }
 
 pub fn Function.at_power(self, power: Power) -> Nat {
@@ -38,7 +60,7 @@ pub fn Function.at_power(self, power: Power) -> Nat {
   match self {
     :totient => power.base.pow(power.exponent - 1).mul(minus_one(power.base))
     :sum => {
-      proof geometric_series(power.base.value(), power.exponent)
+      proof theory.geometric_series(power.base.value(), power.exponent)
       next_power = power.base.pow(power.exponent + 1)
       numbers.divide(minus_one(next_power), minus_one(power.base)).quotient
     }

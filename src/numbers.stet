@@ -1,5 +1,6 @@
 // Arithmetic on whole numbers of any size, beyond what the big library has.
 import big { Nat }
+import ./theory { is_divisor, is_prime }
 
 pub const zero = Nat.zero()
 pub const one = Nat.from_u64(1)
@@ -86,6 +87,30 @@ pub fn Power.text(self) -> Text {
 pub spec fn product_value(powers: [Power]) -> Int {
   last = powers.last() else return 1
   product_value(powers[..powers.size - 1]) * last.value()
+}
+
+// No base is repeated, and none is there for nothing.
+pub spec fn is_canonical(powers: [Power]) -> Bool {
+  every j in 0..powers.size {
+    powers[j].exponent >= 1
+      and powers[j].base.value() > 1
+      and every i in 0..j { powers[i].base.value() < powers[j].base.value() }
+  }
+}
+
+pub spec fn has_prime_bases(powers: [Power]) -> Bool {
+  every power in powers { is_prime(power.base.value()) }
+}
+
+pub proof fn primes_of_product(p: Int, powers: [Power]) {
+  require is_prime(p), has_prime_bases(powers), every power in powers { power.base.value() != p }
+  claim product_value(powers) > 0 and not is_divisor(p, product_value(powers))
+
+  if powers.last() is some(last) {
+    primes_of_product(p, powers[..powers.size - 1])
+    theory.prime_divides_power(p, last.base.value(), last.exponent)
+    theory.prime_divides_a_factor(p, product_value(powers[..powers.size - 1]), last.value())
+  }
 }
 
 pub proof fn product_with_one_more(powers: [Power], at: Int, power: Power) {

@@ -5,9 +5,12 @@
 import big { Nat }
 import ./divisors { Divisors, Position }
 import ./numbers { is_less, minus_one, one }
+import ./theory
 
 // The exponents, largest first.
 pub data Pattern { exponents: List<Nat> }
+
+pub spec fn Pattern.parts(self) -> [Int] { @exponents.map(exponent => exponent.value() + 1) }
 
 // The parts that could come next when the divisor at `left` is left. They're in falling order, and
 // the last is the one that's in use.
