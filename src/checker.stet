@@ -5,7 +5,17 @@ import ./numbers { Power, is_canonical, is_less, one, zero }
 import ./patterns { Pattern }
 import ./theory { Wholes, is_pattern_for }
 
-pub type Checker { function: Function, target: Nat, last: Nat }
+pub type Checker {
+  pub readonly function: Function,
+  pub readonly target: Nat,
+  last: Nat,
+  pub readonly accepted: ProofOnly<List<Nat>> = proof_only([]),
+}
+  // No number is accepted twice, or after a larger one.
+  claim every j in 0..@accepted.size {
+    every i in 0..j { @accepted[i].value() < @accepted[j].value() }
+  }
+  claim @last == (@accepted.last() else zero)
 
 pub fn Checker.new(function: Function, target: Nat) -> Checker {
   Checker { function, target, last: zero }
@@ -25,12 +35,14 @@ pub fn Checker.accept(edit self, powers: [Power]) -> Nat? {
     functions.formula_meets_definition(@function, powers)
   }
 
-  claim self == Checker { ..old self, last: result else old @last }
+  claim @accepted == if result is some(number) { old @accepted + [number] } else { old @accepted }
+  claim @function == old @function and @target == old @target
 
   if not is_well_formed(powers) or @function.at(powers).compare(@target) != 0 { return none }
   number = numbers.product(powers)
   if not is_less(@last, number) { return none }
   @last = number
+  @accepted = proof_only(@accepted + [number])
   number
 }
 
@@ -45,13 +57,29 @@ fn is_well_formed(powers: [Power]) -> Bool {
   true
 }
 
-pub type PatternChecker { target: Nat, last: List<Nat> }
+pub type PatternChecker {
+  pub readonly target: Nat,
+  last: Pattern,
+  pub readonly accepted: ProofOnly<List<Pattern>> = proof_only([]),
+}
+  // Each pattern has one standard form, and those are in dictionary order, so none comes twice.
+  claim every pattern in @accepted { is_pattern_for(pattern.parts(), @target.value()) }
+  claim every j in 0..@accepted.size {
+    every i in 0..j { @accepted[i].parts() < @accepted[j].parts() }
+  }
+  claim @last == (@accepted.last() else Pattern { exponents: [] })
 
-pub fn PatternChecker.new(target: Nat) -> PatternChecker { PatternChecker { target, last: [] } }
+pub fn PatternChecker.new(target: Nat) -> PatternChecker {
+  PatternChecker { target, last: Pattern { exponents: [] } }
+}
 
 // Returns false if this can't be the next pattern.
 pub fn PatternChecker.accept(edit self, pattern: Pattern) -> Bool {
-  claim if result { is_pattern_for(pattern.parts(), @target.value()) }
+  claim result
+    == (is_pattern_for(pattern.parts(), @target.value()) and (old @last).parts() < pattern.parts())
+  claim @accepted == if result { old @accepted + [pattern] } else { old @accepted }
+  claim if result { not (old @accepted).has(pattern) }
+  claim @target == old @target
 
   // Whichever different primes go in the pattern, the number has that many divisors.
   claim every primes: Wholes {
@@ -64,8 +92,9 @@ pub fn PatternChecker.accept(edit self, pattern: Pattern) -> Bool {
     theory.parts_multiply_to_count(primes.values, pattern.parts())
   }
 
-  if not has_count(pattern, @target) or not comes_before(@last, pattern.exponents) { return false }
-  @last = pattern.exponents
+  if not has_count(pattern, @target) or not comes_before(@last, pattern) { return false }
+  @last = pattern
+  @accepted = proof_only(@accepted + [pattern])
   true
 }
 
@@ -87,8 +116,15 @@ pub fn has_count(pattern: Pattern, target: Nat) -> Bool {
 }
 
 // Dictionary order.
-fn comes_before(a: [Nat], b: [Nat]) -> Bool {
+fn comes_before(first: Pattern, second: Pattern) -> Bool {
+  claim result == (first.parts() < second.parts())
+
+  a = first.exponents
+  b = second.exponents
   for i in 0..min(a.size, b.size) {
+    invariant first.parts()[..i] == second.parts()[..i]
+
+    proof a[i].equals_by_value(b[i])
     if a[i] != b[i] { return is_less(a[i], b[i]) }
   }
 
