@@ -3,6 +3,7 @@ import big { Nat }
 import ./numbers { Power, is_less, modulo, nat, one }
 import ./primes { Primality }
 import ./proving
+import ./theory { is_divisor, is_prime }
 
 // How hard to try each number above 2^64. Smaller ones are always factored in full.
 pub type Effort = Int where 0 <= it <= 1_000_000_000
@@ -20,22 +21,46 @@ spec fn product_value(factors: [Factor]) -> Int {
   numbers.product_value(factors.map(found => found.power))
 }
 
+// The factors so far are in order, and each base has been taken out of `rest` in full.
+spec fn are_extracted(factors: [Factor], rest: Nat) -> Bool {
+  numbers.is_canonical(factors.map(found => found.power))
+    and every found in factors { not is_divisor(found.power.base.value(), rest.value()) }
+}
+
+pub spec fn are_marked_truly(factors: [Factor]) -> Bool {
+  every found in factors { found.primality.is_true_of(found.power.base) }
+}
+
 // Returns the factors with the smallest base first.
 pub fn factor(n: Nat, means: Means) -> List<Factor> {
   require not n.is_zero()
   claim product_value(result) == n.value()
+  claim numbers.is_canonical(result.map(found => found.power))
+  claim if proving.decisions_were_right() and means.known_primes.is_empty() {
+    are_marked_truly(result)
+  }
 
   var factors = List<Factor>(), rest = copy n
+  proof primes.small_primes_are_right()
   for prime in primes.small_primes {
+    invariant product_value(factors) * rest.value() == n.value() and are_extracted(factors, rest)
+    invariant are_marked_truly(factors)
+
     if numbers.small_divides(prime, rest) { extract(edit factors, edit rest, nat(prime), :prime) }
   }
 
   for prime in means.known_primes {
+    invariant product_value(factors) * rest.value() == n.value() and are_extracted(factors, rest)
+    invariant if means.known_primes.is_empty() { are_marked_truly(factors) }
+
     if numbers.divides(prime, rest) { extract(edit factors, edit rest, prime, :prime) }
   }
 
   while rest != one {
-    invariant product_value(factors) * rest.value() == n.value()
+    invariant product_value(factors) * rest.value() == n.value() and are_extracted(factors, rest)
+    invariant if proving.decisions_were_right() and means.known_primes.is_empty() {
+      are_marked_truly(factors)
+    }
 
     (base, primality) = find_base(rest, means)
     extract(edit factors, edit rest, base, primality)
@@ -52,11 +77,25 @@ pub fn proved(factors: [Factor]) -> List<Power> {
 // Moves the whole power of `base` from `rest` to its place among the factors.
 fn extract(edit factors: List<Factor>, edit rest: Nat, base: Nat, primality: Primality) {
   claim product_value(factors) * rest.value() == product_value(old factors) * (old rest).value()
+  claim if are_extracted(old factors, old rest) { are_extracted(factors, rest) }
+  claim if are_marked_truly(old factors) and primality.is_true_of(base) {
+    are_marked_truly(factors)
+  }
 
   power = Power { base, exponent: numbers.divide_out(edit rest, base) }
+  if power.exponent == 0 { panic("the base isn't a divisor") }
+  prove every found in factors {
+    if is_divisor(found.power.base.value(), rest.value()) {
+      is_divisor(found.power.base.value(), (old rest).value())
+    }
+  } by {
+    theory.divides_multiple(found.power.base.value(), rest.value(), power.value())
+  }
+
   at = factors.partition_point(found => is_less(found.power.base, base))
   spec powers = factors.map(found => found.power)
   proof numbers.product_with_one_more(powers, at, power)
+  proof if are_extracted(factors, old rest) { numbers.stays_canonical(powers, at, power) }
   spec expected = powers[..at] + [power] + powers[at..]
   factors.insert(at, Factor { power, primality })
   prove factors.map(found => found.power) == expected
@@ -64,6 +103,8 @@ fn extract(edit factors: List<Factor>, edit rest: Nat, base: Nat, primality: Pri
 
 // Returns a divisor of `n` that's above 1, and can't be split any further.
 fn find_base(n: Nat, means: Means) -> (Nat, Primality) {
+  claim if proving.decisions_were_right() { result.1.is_true_of(result.0) }
+
   var base = copy n
   loop {
     primality = proving.decide(base, means)

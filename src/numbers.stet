@@ -45,6 +45,8 @@ pub fn small_divides(divisor: Int, n: Nat) -> Bool {
 pub fn divide_out(edit n: Nat, base: Nat) -> Size {
   require not n.is_zero(), is_less(one, base)
   claim n.value() * big.power(base.value(), result) == (old n).value()
+  claim not is_divisor(base.value(), n.value())
+  claim (result > 0) == is_divisor(base.value(), (old n).value())
 
   var exponent = 0
   loop {
@@ -96,6 +98,13 @@ pub spec fn is_canonical(powers: [Power]) -> Bool {
       and powers[j].base.value() > 1
       and every i in 0..j { powers[i].base.value() < powers[j].base.value() }
   }
+}
+
+pub proof fn stays_canonical(powers: [Power], at: Int, power: Power) {
+  require is_canonical(powers), 0 <= at <= powers.size, power.exponent > 0, power.base.value() > 1
+  require at == 0 or powers[at - 1].base.value() < power.base.value()
+  require at == powers.size or power.base.value() < powers[at].base.value()
+  claim is_canonical(powers[..at] + [power] + powers[at..])
 }
 
 pub spec fn has_prime_bases(powers: [Power]) -> Bool {

@@ -1,9 +1,14 @@
 // Lists small primes, and tells primes from composites where that's quick.
 import big { Nat }
 import ./numbers { minus_one, nat, one, small_divides }
+import ./theory { is_divisor, is_prime, least_prime }
 
 // An unproved number is probably prime, but no answer may rest on it.
 pub type Primality = prime | not_prime | unproved
+
+pub spec fn Primality.is_true_of(self, n: Nat) -> Bool {
+  self is :unproved or (self is :prime) == is_prime(n.value())
+}
 
 const small_prime_bits = 10
 pub const small_prime_limit = 1 << small_prime_bits
@@ -13,17 +18,55 @@ pub const small_primes: List<Int> = primes_below(small_prime_limit)
 const witnesses = [2, 3, 5, 7, 11, 13, 17, 19, 23, 29, 31, 37]
 
 pub fn primes_below(limit: Size) -> List<Int> {
+  claim theory.are_primes_below(result, limit)
+
   var primes = List<Int>(), is_crossed_out = List.filled(limit, false)
   for n in 2..limit {
+    invariant theory.are_primes_below(primes, n) and is_crossed_out.size == limit
+    invariant every m in 2..limit {
+      if is_crossed_out[m] { not is_prime(m) } else { is_prime(m) or least_prime(m) >= n }
+    }
+
     if is_crossed_out[n] { continue }
+    prove is_prime(n)
     primes.push(n)
-    for multiple in n * n..limit by n { is_crossed_out[multiple] = true }
+    cross_out(edit is_crossed_out, n)
+    prove every m in 2..limit {
+      if not is_prime(m) and least_prime(m) == n { is_crossed_out[m] }
+    } by {
+      theory.composite_splits(m)
+    }
   }
 
   primes
 }
 
+fn cross_out(edit is_crossed_out: [Bool], prime: Int) {
+  require prime > 1
+  claim every m in 0..is_crossed_out.size {
+    is_crossed_out[m] == ((old is_crossed_out)[m] or (m >= prime * prime and is_divisor(prime, m)))
+  }
+
+  proof theory.divides_product(prime, prime)
+  for multiple in prime * prime..is_crossed_out.size by prime {
+    invariant is_divisor(prime, multiple)
+    invariant every m in 0..is_crossed_out.size {
+      is_crossed_out[m]
+        == ((old is_crossed_out)[m] or (prime * prime <= m < multiple and is_divisor(prime, m)))
+    }
+
+    proof theory.next_multiple(prime, multiple)
+    is_crossed_out[multiple] = true
+  }
+}
+
+pub proof fn small_primes_are_right() {
+  claim theory.are_primes_below(small_primes, small_prime_limit)
+}
+
 pub fn first_primes(count: Size) -> List<Int> {
+  claim result.size == count and theory.are_first_primes(result)
+
   var limit = small_prime_limit
   loop {
     primes = primes_below(limit)

@@ -19,6 +19,12 @@ type Group = residues | quadratic(d: Nat)
 // At least about half of all bases work for a prime, so this many failures are very unlikely.
 const max_base = 1000
 
+// The one thing that the claims about answers take on trust: each time that `decide` has called a
+// number prime, or not prime, it was right.
+pub spec fn decisions_were_right() -> Bool {
+  every decide(n, _) returned primality { primality.is_true_of(n) }
+}
+
 pub fn decide(n: Nat, means: Means) -> Primality {
   // No large number is called prime on the word of the screening alone.
   claim if result is :prime and n.bit_length() > 64 { prove_from(n) returned :prime }

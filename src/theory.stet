@@ -71,3 +71,18 @@ pub spec fn is_pattern_for(parts: [Int], count: Int) -> Bool {
 // In `every x: Int`, x has only 64 bits. These stand in for numbers of any size.
 pub spec data Whole { value: Int }
 pub spec data Wholes { values: List<Int> }
+
+// Whether these are just the primes below `limit`, in increasing order.
+pub spec fn are_primes_below(primes: [Int], limit: Int) -> Bool {
+  (every j in 0..primes.size {
+    every i in 0..j { primes[i] < primes[j] }
+  })
+    and (every prime in primes { is_prime(prime) and prime < limit })
+    and every n in 0..limit {
+      if is_prime(n) { primes.has(n) }
+    }
+}
+
+pub spec fn are_first_primes(primes: [Int]) -> Bool {
+  are_primes_below(primes, (primes.last() else 0) + 1)
+}

@@ -52,6 +52,16 @@ pub proof fn adding_a_multiple(d: Int, multiple: Int, n: Int) {
   big.division_is_unique(multiple + n, d, multiple / d + n / d, n % d)
 }
 
+pub proof fn next_multiple(d: Int, multiple: Int) {
+  require is_divisor(d, multiple)
+  claim is_divisor(d, multiple + d)
+  claim every n in multiple + 1..multiple + d { not is_divisor(d, n) } by {
+    adding_a_multiple(d, multiple, n - multiple)
+  }
+
+  adding_a_multiple(d, multiple, d)
+}
+
 pub proof fn divisors_of_prime(d: Int, p: Int) {
   require is_prime(p)
   claim is_divisor(d, p) == (d == 1 or d == p)
@@ -139,4 +149,13 @@ pub spec fn least_prime(n: Int) -> Int {
   least = next_divisor(n, 2)
   prove every d in 2..least { not is_divisor(d, least) } by { divisor_of_divisor(d, least, n) }
   least
+}
+
+pub proof fn composite_splits(n: Int) {
+  require n > 1, not is_prime(n)
+
+  spec least = least_prime(n)
+  claim least <= n / least and least * (n / least) == n and least * least <= n
+
+  has_cofactor(least, n)
 }
