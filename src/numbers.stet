@@ -87,6 +87,8 @@ pub fn Power.text(self) -> Text {
 }
 
 pub spec fn product_value(powers: [Power]) -> Int {
+  claim if has_prime_bases(powers) { result > 0 }
+
   last = powers.last() else return 1
   product_value(powers[..powers.size - 1]) * last.value()
 }
@@ -109,6 +111,10 @@ pub proof fn stays_canonical(powers: [Power], at: Int, power: Power) {
 
 pub spec fn has_prime_bases(powers: [Power]) -> Bool {
   every power in powers { is_prime(power.base.value()) }
+}
+
+pub spec fn is_factorization(powers: [Power]) -> Bool {
+  is_canonical(powers) and has_prime_bases(powers)
 }
 
 pub proof fn primes_of_product(p: Int, powers: [Power]) {

@@ -1,11 +1,21 @@
 // The spec's terms, defined by counting and adding, for claims to use. None of this is ever run.
-part proofs/divisibility, proofs/formulas, proofs/parts
+part proofs/divisibility, proofs/exponents, proofs/formulas, proofs/parts
 
 import big
 
-pub spec fn is_divisor(d: Int, n: Int) -> Bool { d > 0 and n > 0 and n % d == 0 }
+pub spec fn is_divisor(d: Int, n: Int) -> Bool {
+  opaque
+
+  claim if result { 0 < d <= n }
+
+  d > 0 and n > 0 and n % d == 0
+}
 
 pub spec fn is_prime(n: Int) -> Bool {
+  opaque
+
+  claim if result { n > 1 }
+
   n > 1 and every d in 2..n { not is_divisor(d, n) }
 }
 
