@@ -60,21 +60,46 @@ pub fn divide_out(edit n: Nat, base: Nat) -> Size {
 // Returns the largest number whose power `degree` is at most `n`.
 pub fn root(n: Nat, degree: Size) -> Nat {
   require degree >= 1, not n.is_zero()
+  claim big.power(result.value(), degree) <= n.value() < big.power(result.value() + 1, degree)
 
   // Newton's method falls toward the root from any guess that's above it. But it crawls until the
   // guess is within one part in `degree`, so the first few bits are found by bisection.
   bits = n.bit_length().ceil_div(degree)
   var guess = one.shl(bits)
+  proof theory.power_of_power(2, bits, degree)
+  proof theory.larger_exponent(2, n.bit_length(), bits * degree)
   for bit in reverse max(bits - degree.bit_width(), 0)..bits {
+    invariant n.value() < big.power(guess.value(), degree)
+
     lower = guess.checked_sub(one.shl(bit)) else panic("the guess is above each later bit")
     if is_less(n, lower.pow(degree)) { guess = lower }
   }
 
+  proof theory.larger_base(guess.value(), guess.value() + 1, degree)
   loop {
+    invariant n.value() < big.power(guess.value() + 1, degree)
+
     share = divide(n, guess.pow(degree - 1)).quotient
     next = divide(guess.mul(nat(degree - 1)).add(share), nat(degree)).quotient
+    proof newton_step(n.value(), degree, guess.value(), share.value(), next.value())
     if not is_less(next, guess) { return guess }
     guess = next
+  }
+}
+
+// A step never falls below the root, and it only fails to fall once it's there.
+proof fn newton_step(n: Int, degree: Int, guess: Int, share: Int, next: Int) {
+  require n > 0, degree >= 1, guess > 0, share == n / big.power(guess, degree - 1)
+  require next == (guess * (degree - 1) + share) / degree
+  claim n < big.power(next + 1, degree)
+  claim next < guess or big.power(guess, degree) <= n
+
+  scale = big.power(guess, degree - 1)
+  theory.above_tangent(next + 1, guess, degree)
+  theory.scaling(scale, share + 1, degree * (next + 1) - (degree - 1) * guess)
+  if next >= guess {
+    theory.scaling(degree, guess, next)
+    theory.scaling(scale, guess, share)
   }
 }
 

@@ -1,5 +1,5 @@
 // The spec's terms, defined by counting and adding, for claims to use. None of this is ever run.
-part proofs/divisibility, proofs/exponents, proofs/formulas, proofs/parts
+part proofs/divisibility, proofs/exponents, proofs/formulas, proofs/parts, proofs/powers
 
 import big
 
