@@ -68,6 +68,14 @@ pub spec fn has_one_base_per_rank(candidates: [Candidate]) -> Bool {
   }
 }
 
+// Whether these are all the candidates that a search needs, each with its right share and rank.
+pub spec fn are_all_for(candidates: [Candidate], function: Function, divisors: Divisors) -> Bool {
+  divisors.is_exact()
+    and has_every_power(candidates, function, divisors.product())
+    and has_one_base_per_rank(candidates)
+    and every candidate in candidates { candidate.has_right_share(function, divisors) }
+}
+
 pub spec fn has_prime_bases(candidates: [Candidate]) -> Bool {
   every candidate in candidates { is_prime(candidate.power.base.value()) }
 }

@@ -1,7 +1,7 @@
 // The totient and the divisor sum, run forward on a factored number.
 import big { Nat }
 import ./numbers { Power, minus_one, one }
-import ./theory
+import ./theory { Wholes }
 
 // The divisor count isn't here. It ignores which primes are used, so patterns.stet inverts it.
 pub table Function | noun: Str {
@@ -15,6 +15,22 @@ pub spec fn Function.value_of(self, n: Int) -> Int {
   match self {
     :totient => theory.totient(n)
     :sum => theory.divisor_sum(n)
+  }
+}
+
+pub spec fn Function.is_solution(self, n: Int, target: Int) -> Bool {
+  n > 0 and @value_of(n) == target
+}
+
+pub spec fn Function.are_different_solutions(self, list: [Int], target: Int) -> Bool {
+  list.all_distinct(n => n) and every n in list { @is_solution(n, target) }
+}
+
+// Whether the target has no more than `total` solutions.
+pub spec fn Function.has_at_most(self, total: Int, target: Int) -> Bool {
+  opaque
+  every list: Wholes {
+    if @are_different_solutions(list.values, target) { list.values.size <= total }
   }
 }
 
@@ -38,6 +54,44 @@ pub proof fn with_new_prime(function: Function, p: Int, e: Int, m: Int) {
 
   theory.totient_with_new_prime(p, e, m)
   theory.divisors_with_new_prime(p, e, m)
+}
+
+proof fn value_is_positive(function: Function, n: Int) {
+  require n > 0
+  decreases n
+  claim function.value_of(n) > 0
+
+  theory.values_at_one()
+  if n == 1 { return }
+  p = theory.least_prime(n)
+  (e, m) = (theory.exponent_of(p, n), theory.without_prime(p, n))
+  theory.splits_at_prime(p, n)
+  with_new_prime(function, p, e, m)
+  value_is_positive(function, m)
+  value_at_power_is_positive(function, p, e)
+}
+
+proof fn value_at_power_is_positive(function: Function, p: Int, e: Int) {
+  require p > 1, e >= 1
+  claim function.value_at_power(p, e) > 0
+
+  theory.sum_is_between_powers(p, e)
+}
+
+// Each prime power of a number has a share of the number's value, and the rest makes up the rest.
+pub proof fn value_splits(function: Function, p: Int, n: Int) {
+  require theory.is_prime(p), theory.is_divisor(p, n)
+
+  spec share = function.value_at_power(p, theory.exponent_of(p, n))
+  claim theory.is_divisor(share, function.value_of(n))
+    and function.value_of(n) / share == function.value_of(theory.without_prime(p, n))
+
+  (e, m) = (theory.exponent_of(p, n), theory.without_prime(p, n))
+  theory.splits_at_prime(p, n)
+  with_new_prime(function, p, e, m)
+  value_is_positive(function, m)
+  value_at_power_is_positive(function, p, e)
+  theory.divides_product(function.value_of(m), share)
 }
 
 pub proof fn formula_meets_definition(function: Function, powers: [Power]) {
