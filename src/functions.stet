@@ -1,7 +1,7 @@
 // The totient and the divisor sum, run forward on a factored number.
 import big { Nat }
 import ./numbers { Power, minus_one, one }
-import ./theory { Wholes }
+import ./theory { Whole, Wholes }
 
 // The divisor count isn't here. It ignores which primes are used, so patterns.stet inverts it.
 pub table Function | noun: Str {
@@ -20,6 +20,11 @@ pub spec fn Function.value_of(self, n: Int) -> Int {
 
 pub spec fn Function.is_solution(self, n: Int, target: Int) -> Bool {
   n > 0 and @value_of(n) == target
+}
+
+pub spec fn Function.never_gives(self, target: Int) -> Bool {
+  opaque
+  every n: Whole { not @is_solution(n.value, target) }
 }
 
 pub spec fn Function.are_different_solutions(self, list: [Int], target: Int) -> Bool {
@@ -56,7 +61,7 @@ pub proof fn with_new_prime(function: Function, p: Int, e: Int, m: Int) {
   theory.divisors_with_new_prime(p, e, m)
 }
 
-proof fn value_is_positive(function: Function, n: Int) {
+pub proof fn value_is_positive(function: Function, n: Int) {
   require n > 0
   decreases n
   claim function.value_of(n) > 0
@@ -92,6 +97,25 @@ pub proof fn value_splits(function: Function, p: Int, n: Int) {
   value_is_positive(function, m)
   value_at_power_is_positive(function, p, e)
   theory.divides_product(function.value_of(m), share)
+}
+
+// A list that's as long as the count has no room for a missing solution.
+pub proof fn full_list_has(function: Function, target: Int, list: [Int], n: Int) {
+  require function.has_at_most(list.size, target), function.are_different_solutions(list, target)
+  claim if function.is_solution(n, target) { list.has(n) }
+
+  longer = Wholes { values: list + [n] }
+  prove not function.are_different_solutions(longer.values, target)
+}
+
+pub proof fn none_if_none_counted(function: Function, target: Int) {
+  claim if function.has_at_most(0, target) { function.never_gives(target) }
+
+  if function.has_at_most(0, target) {
+    prove every n: Whole { not function.is_solution(n.value, target) } by {
+      full_list_has(function, target, [], n.value)
+    }
+  }
 }
 
 pub proof fn formula_meets_definition(function: Function, powers: [Power]) {

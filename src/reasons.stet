@@ -4,11 +4,25 @@ import ./candidates { Candidate }
 import ./divisors { Divisors }
 import ./functions { Function }
 import ./numbers { one }
+import ./theory { Whole }
 
 pub fn for_zero(noun: Str) -> Text { "The {noun} of a positive integer is at least 1." }
 
 // Returns a reason that needs no factoring, so it settles a target of any size.
 pub fn at_a_glance(function: Function, target: Nat) -> Text? {
+  claim if result is not none { function.never_gives(target.value()) }
+  claim if result is none { target.value() > 0 }
+
+  prove every n: Whole {
+    if function.is_solution(n.value, target.value()) {
+      target.value() > 0 and (function is :sum or target.value() == 1 or target.value() % 2 == 0)
+    }
+  } by {
+    functions.value_is_positive(function, n.value)
+    theory.totient_is_even_past_two(n.value)
+  }
+
+  proof target.equals_by_value(one)
   if target.is_zero() { return for_zero(function.noun) }
   if function is :totient and target.is_odd() and target != one {
     return "The totient of 1 or 2 is 1, and every other totient is even."

@@ -11,9 +11,11 @@ import ./factoring { Effort, Factor, Means }
 import ./functions { Function }
 import ./numbers { Power, is_less, nat, one, product_text }
 import ./patterns { Patterns }
+import ./proving { decisions_were_right }
 import ./reasons
 import ./search { Search }
 import ./smallest
+import ./theory { Whole }
 import ./verdicts { Extent, Gap, Verdict }
 
 pub data Budget { limit: Size?, effort: Effort, max_divisors: Size }
@@ -28,7 +30,38 @@ spec fn has_gap_in_divisors() -> Bool {
     or list_divisors returned none
 }
 
+spec fn is_right_answer(function: Function, target: Nat, number: Nat, powers: [Power]) -> Bool {
+  function.is_solution(number.value(), target.value())
+    and numbers.is_factorization(powers)
+    and numbers.product_value(powers) == number.value()
+}
+
+spec fn was_printed(n: Int) -> Bool {
+  any print_solution(number, _) returned _ { number.value() == n }
+}
+
+spec fn printed_every_solution(function: Function, target: Nat) -> Bool {
+  every n: Whole {
+    if function.is_solution(n.value, target.value()) { was_printed(n.value) }
+  }
+}
+
 pub fn invert(function: Function, target: Nat, budget: Budget) -> Verdict {
+  // Every answer gives exactly the target, and comes with its factorization into primes.
+  claim before print_solution(number, powers) {
+    if decisions_were_right() { is_right_answer(function, target, number, powers) }
+  }
+
+  // Nothing is missing from a list that's called complete.
+  claim if result is :complete {
+    not decisions_were_right() or printed_every_solution(function, target)
+  }
+
+  // It says that there's no solution only if there is none.
+  claim if result is :no_solution and decisions_were_right() {
+    function.never_gives(target.value())
+  }
+
   // A final verdict has a reason that needs no search, or a search with every branch resolved.
   claim if result.is_final() {
     reasons.at_a_glance returned some(_)
@@ -61,7 +94,16 @@ pub fn invert(function: Function, target: Nat, budget: Budget) -> Verdict {
   for number in found.unproved { gaps.push(:unproved_candidate(number)) }
 
   total = counting.count(divisors, found.proved)
+  prove if gaps.is_empty() and decisions_were_right() {
+    candidates.are_all_for(found.proved, function, divisors)
+  }
+
+  prove if gaps.is_empty() and decisions_were_right() {
+    function.has_at_most(total.value(), target.value())
+  }
+
   if total.is_zero() {
+    proof functions.none_if_none_counted(function, target.value())
     if gaps.is_empty() {
       for line in reasons.after_search(function, divisors, found.proved) { Console.print(line) }
     }
@@ -70,7 +112,7 @@ pub fn invert(function: Function, target: Nat, budget: Budget) -> Verdict {
   }
 
   Console.print("Found {total} {if total == one { "solution" } else { "solutions" }}.")
-  extent = print_solutions(Checker(function, target), divisors, found.proved, total, budget.limit)
+  extent = print_solutions(function, target, divisors, found.proved, total, budget.limit)
   conclude(gaps, extent)
 }
 
@@ -124,6 +166,11 @@ fn rule_out(noun: Str, target: Nat, reason: Str) -> Verdict {
 
 // Also prints the heading, which shows the factors.
 fn factor_target(noun: Str, target: Nat, effort: Effort) -> List<Factor> {
+  claim numbers.product_value(result.map(factor => factor.power)) == target.value()
+  claim if is_fully_factored(result) and decisions_were_right() {
+    numbers.is_factorization(result.map(factor => factor.power))
+  }
+
   factors = factoring.factor(target, Means { effort })
   factored = product_text(factors.map(factor => factor.power))
   Console.print(heading(noun, target) + if factored == "{target}" { "" } else { " = {factored}" })
@@ -133,6 +180,7 @@ fn factor_target(noun: Str, target: Nat, effort: Effort) -> List<Factor> {
 fn list_divisors(factors: [Factor], budget: Budget, edit gaps: List<Gap>) -> Divisors? {
   spec divisor_count = divisors.count(factors.map(factor => factor.power))
   claim (result is none) == (divisor_count.value() > budget.max_divisors)
+  claim if result is some(listed) { listed.factors == factors.map(factor => factor.power) }
   claim gaps
     == if result is none { old gaps + [:too_many_divisors(divisor_count)] } else { old gaps }
 
@@ -147,45 +195,88 @@ fn list_divisors(factors: [Factor], budget: Budget, edit gaps: List<Gap>) -> Div
 }
 
 fn print_solutions(
-  take checker: Checker,
+  function: Function,
+  target: Nat,
   divisors: Divisors,
-  candidates: [Candidate],
+  found: [Candidate],
   total: Nat,
   limit: Size?,
 ) -> Extent {
-  // It prints what the checker accepts, and nothing else.
-  claim before Console.print(line) {
-    last Checker.accept(_, powers) returned some(number) and line == solution_line(number, powers)
+  spec are_prime = candidates.has_prime_bases(found)
+
+  // Each line is a solution with its factorization, and is above all those before it.
+  claim never uses Console except [print_solution]
+  claim before print_solution(number, powers) {
+    if are_prime { is_right_answer(function, target, number, powers) }
   }
 
-  claim before Console.print(_) { Console.print.calls.size + 1 == Checker.accept.calls.size }
-  claim before Console.print(_) { limit is not some(most) or Console.print.calls.size < most }
+  claim before print_solution(number, _) {
+    every print_solution(earlier, _) returned _ { earlier.value() < number.value() }
+  }
+
+  claim if result is :all_found
+      and are_prime
+      and function.has_at_most(total.value(), target.value()) {
+    printed_every_solution(function, target)
+  }
+
+  // It stops early only at the limit, and only if there's more.
+  claim before print_solution(_, _) { limit is not some(most) or print_solution.calls.size < most }
   claim result is not :nothing_found
   claim if result is :all_found {
-    last Search.next returned none and Console.print.calls.size == total.value()
+    last Search.next returned none and print_solution.calls.size == total.value()
   }
 
   claim if result is :stopped_at_limit {
     limit is some(most)
-      and Console.print.calls.size == most
+      and print_solution.calls.size == most
       and (most == 0 or last Search.next returned some(_))
   }
 
   if limit == 0 { return :stopped_at_limit }  // Setting up a search takes longer than counting.
 
-  var search = Search(divisors, candidates), shown = 0
+  var search = Search(divisors, found), checker = Checker(function, target), shown = 0
   while search.next() is some(powers) {
+    invariant checker.function == function
+      and checker.target == target
+      and search.candidates == found
+    invariant checker.accepted.size == shown and print_solution.calls.size == shown
+    invariant every number in checker.accepted { was_printed(number.value()) }
+    invariant every print_solution(number, _) returned _ { checker.accepted.has(number) }
+    invariant if are_prime {
+      every number in checker.accepted { function.is_solution(number.value(), target.value()) }
+    }
+
     if limit == shown { return :stopped_at_limit }
     number = checker.accept(powers) else panic("the search proposed a wrong answer")
-    Console.print(solution_line(number, powers))
+    print_solution(number, powers)
     shown += 1
   }
 
   if nat(shown) != total { panic("the search and the count disagree") }
+  prove every n: Whole {
+    if are_prime
+        and function.has_at_most(total.value(), target.value())
+        and function.is_solution(n.value, target.value()) {
+      was_printed(n.value)
+    }
+  } by {
+    functions.full_list_has(
+      function,
+      target.value(),
+      checker.accepted.map(number => number.value()),
+      n.value,
+    )
+  }
+
   :all_found
 }
 
-fn solution_line(number: Nat, powers: [Power]) -> Text { "{number} = {product_text(powers)}" }
+fn print_solution(number: Nat, powers: [Power]) {
+  claim io.printed() == "{number} = {product_text(powers)}\n".bytes
+
+  Console.print("{number} = {product_text(powers)}")
+}
 
 fn print_example(factors: [Factor], target: Nat) {
   example = smallest.find(factors.map(factor => factor.power))

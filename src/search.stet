@@ -25,7 +25,7 @@ data Progress { product: Nat, left: Position, below_rank: Int }
 
 pub type Search {
   divisors: read Divisors,
-  candidates: [Candidate],
+  pub readonly candidates: [Candidate],
   by_share: List<List<Size>>,            // The candidates that have each divisor as their share.
   records: List<List<Record>>,           // For each divisor, by rising rank and falling number.
   choices: Map<Position, List<Choice>>,  // For each divisor that's been reached, least first.
@@ -33,6 +33,8 @@ pub type Search {
 }
 
 pub fn Search.new(divisors: Divisors, candidates: [Candidate]) -> Search {
+  claim result.candidates == candidates
+
   var by_share = List.filled(divisors.values.size, List<Size>())
   for index, candidate in candidates { by_share[candidate.share].push(index) }
 
@@ -46,6 +48,13 @@ pub fn Search.new(divisors: Divisors, candidates: [Candidate]) -> Search {
 
 // Returns the next solution's factors, with the smallest prime first.
 pub fn Search.next(edit self) -> List<Power>? {
+  claim @candidates == old @candidates
+  claim if result is some(powers) {
+    every power in powers {
+      any candidate in @candidates { candidate.power == power }
+    }
+  }
+
   Branch { chosen: first_chosen, next: first_choice, .. } = try @branches.pop(comes_first)
   var chosen = first_chosen, at = first_choice, progress = @start()
   for index in chosen { progress.advance(@candidates[index]) }

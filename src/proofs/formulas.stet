@@ -255,3 +255,21 @@ pub proof fn values_at_one() {
   power_sum_is_total(1, 1)
   coprimes_is_count(1, 1)
 }
+
+pub proof fn totient_is_even_past_two(n: Int) {
+  require n > 0
+  decreases n
+  claim if n <= 2 { totient(n) == 1 } else { is_divisor(2, totient(n)) }
+
+  values_at_one()
+  if n == 1 { return }
+  p = least_prime(n)
+  has_cofactor(p, n)
+  totient_is_even_past_two(n / p)
+  totient_with_one_more(p, n / p)
+  divisors_of_prime(2, p)
+  if n / p > 2 {
+    divides_multiple(2, totient(n / p), p)
+    divides_multiple(2, totient(n / p), p - 1)
+  }
+}
