@@ -10,12 +10,12 @@ import ./divisors { Divisors }
 import ./factoring { Effort, Factor, Means }
 import ./functions { Function }
 import ./numbers { Power, is_less, nat, one, product_text }
-import ./patterns { Patterns }
+import ./patterns { Pattern, Patterns }
 import ./proving { decisions_were_right }
 import ./reasons
 import ./search { Search }
 import ./smallest
-import ./theory { Whole }
+import ./theory { Whole, Wholes, is_pattern_for }
 import ./verdicts { Extent, Gap, Verdict }
 
 pub data Budget { limit: Size?, effort: Effort, max_divisors: Size }
@@ -116,7 +116,25 @@ pub fn invert(function: Function, target: Nat, budget: Budget) -> Verdict {
   conclude(gaps, extent)
 }
 
+spec fn was_printed_as_pattern(parts: [Int]) -> Bool {
+  any print_pattern(pattern) returned _ { pattern.parts() == parts }
+}
+
+spec fn printed_every_pattern(target: Nat) -> Bool {
+  every parts: Wholes {
+    if is_pattern_for(parts.values, target.value()) { was_printed_as_pattern(parts.values) }
+  }
+}
+
 pub fn invert_count(target: Nat, budget: Budget) -> Verdict {
+  // Every pattern gives exactly the target.
+  claim before print_pattern(pattern) { is_pattern_for(pattern.parts(), target.value()) }
+
+  // Nothing is missing from a list that's called complete.
+  claim if result is :complete and target != one {
+    not decisions_were_right() or printed_every_pattern(target)
+  }
+
   claim if result is :complete and target != one {
     any factor_target returned factors { is_fully_factored(factors) }
       and print_patterns returned :all_found
@@ -152,7 +170,7 @@ pub fn invert_count(target: Nat, budget: Budget) -> Verdict {
 
   divisors = list_divisors(factors, budget, edit gaps) else return conclude(gaps, :nothing_found)
   Console.print("These are their patterns, for any different primes p1, p2 and so on:")
-  extent = print_patterns(PatternChecker(target), divisors, budget.limit)
+  extent = print_patterns(target, divisors, budget.limit)
   conclude(gaps, extent)
 }
 
@@ -287,33 +305,49 @@ fn print_example(factors: [Factor], target: Nat) {
   Console.print(example.text())
 }
 
-fn print_patterns(take checker: PatternChecker, divisors: Divisors, limit: Size?) -> Extent {
-  // It prints what the checker accepts, and nothing else.
-  claim before Console.print(line) {
-    last PatternChecker.accept(_, pattern) returned true and line == pattern.text()
+fn print_patterns(target: Nat, divisors: Divisors, limit: Size?) -> Extent {
+  spec is_exact = divisors.is_exact() and divisors.product() == target.value()
+
+  // Each line is a pattern in its standard form, and comes after all those before it.
+  claim never uses Console except [print_pattern]
+  claim before print_pattern(pattern) { is_pattern_for(pattern.parts(), target.value()) }
+  claim before print_pattern(pattern) {
+    every print_pattern(earlier) returned _ { earlier.parts() < pattern.parts() }
   }
 
-  claim before Console.print(_) {
-    Console.print.calls.size + 1 == PatternChecker.accept.calls.size
-  }
+  claim if result is :all_found and is_exact { printed_every_pattern(target) }
 
-  claim before Console.print(_) { limit is not some(most) or Console.print.calls.size < most }
-  claim Console.print.calls.size + 1 == Patterns.next.calls.size
+  // It stops early only at the limit, and only if there's more.
+  claim before print_pattern(_) { limit is not some(most) or print_pattern.calls.size < most }
+  claim print_pattern.calls.size + 1 == Patterns.next.calls.size
   claim result is not :nothing_found
   claim if result is :all_found { last Patterns.next returned none }
   claim if result is :stopped_at_limit {
-    limit is some(most) and Console.print.calls.size == most and last Patterns.next returned some(_)
+    limit is some(most) and print_pattern.calls.size == most and last Patterns.next returned some(_)
   }
 
-  var patterns = Patterns(divisors), shown = 0
-  while patterns.next() is some(pattern) {
+  var patterns = Patterns(divisors), checker = PatternChecker(target), shown = 0
+  loop {
+    invariant checker.target == target and print_pattern.calls.size == shown
+    invariant every print_pattern(pattern) returned _ { checker.accepted.has(pattern) }
+    invariant every parts: Wholes {
+      if is_exact and is_pattern_for(parts.values, target.value()) {
+        patterns.owes(parts.values) or was_printed_as_pattern(parts.values)
+      }
+    }
+
+    pattern = patterns.next() else return :all_found
     if limit == shown { return :stopped_at_limit }
     if not checker.accept(pattern) { panic("the search proposed a wrong pattern") }
-    Console.print(pattern.text())
+    print_pattern(pattern)
     shown += 1
   }
+}
 
-  :all_found
+fn print_pattern(pattern: Pattern) {
+  claim io.printed() == "{pattern.text()}\n".bytes
+
+  Console.print(pattern.text())
 }
 
 fn conclude(gaps: [Gap], extent: Extent) -> Verdict {
