@@ -126,13 +126,22 @@ spec fn printed_every_pattern(target: Nat) -> Bool {
   }
 }
 
+// Whether each number with this divisor count fits one of the patterns that were printed.
+spec fn covered_every_number(target: Nat) -> Bool {
+  every n: Whole {
+    if n.value > 0 and theory.divisor_count(n.value) == target.value() {
+      any print_pattern(pattern) returned _ { theory.fits_pattern(n.value, pattern.parts()) }
+    }
+  }
+}
+
 pub fn invert_count(target: Nat, budget: Budget) -> Verdict {
   // Every pattern gives exactly the target.
   claim before print_pattern(pattern) { is_pattern_for(pattern.parts(), target.value()) }
 
   // Nothing is missing from a list that's called complete.
   claim if result is :complete and target != one {
-    not decisions_were_right() or printed_every_pattern(target)
+    not decisions_were_right() or (printed_every_pattern(target) and covered_every_number(target))
   }
 
   claim if result is :complete and target != one {
@@ -316,6 +325,7 @@ fn print_patterns(target: Nat, divisors: Divisors, limit: Size?) -> Extent {
   }
 
   claim if result is :all_found and is_exact { printed_every_pattern(target) }
+  claim if result is :all_found and is_exact { covered_every_number(target) }
 
   // It stops early only at the limit, and only if there's more.
   claim before print_pattern(_) { limit is not some(most) or print_pattern.calls.size < most }
@@ -336,12 +346,24 @@ fn print_patterns(target: Nat, divisors: Divisors, limit: Size?) -> Extent {
       }
     }
 
-    pattern = patterns.next() else return :all_found
+    pattern = patterns.next() else break
     if limit == shown { return :stopped_at_limit }
     if not checker.accept(pattern) { panic("the search proposed a wrong pattern") }
     print_pattern(pattern)
     shown += 1
   }
+
+  prove every n: Whole {
+    if is_exact and n.value > 0 and theory.divisor_count(n.value) == target.value() {
+      any print_pattern(pattern) returned _ { theory.fits_pattern(n.value, pattern.parts()) }
+    }
+  } by {
+    theory.every_number_has_a_pattern(n.value)
+    parts = Wholes { values: theory.pattern_of(n.value) }
+    prove was_printed_as_pattern(parts.values)
+  }
+
+  :all_found
 }
 
 fn print_pattern(pattern: Pattern) {

@@ -78,6 +78,16 @@ pub spec fn is_pattern_for(parts: [Int], count: Int) -> Bool {
   never_rises(parts) and product(parts) == count and every part in parts { part > 1 }
 }
 
+// Whether n is what the pattern with these parts gives for some different primes.
+pub spec fn fits_pattern(n: Int, parts: [Int]) -> Bool {
+  opaque
+  any primes: Wholes {
+    are_different_primes(primes.values)
+      and primes.values.size == parts.size
+      and number_for(primes.values, parts) == n
+  }
+}
+
 // In `every x: Int`, x has only 64 bits. These stand in for numbers of any size.
 pub spec data Whole { value: Int }
 pub spec data Wholes { values: List<Int> }

@@ -67,3 +67,77 @@ pub proof fn primes_are_within_parts(parts: [Int], limit: Int) {
     prime_divides_a_part(p, parts)
   }
 }
+
+// The prime in n that has the least exponent, among those up to `last` and the least of all.
+spec fn rarest_prime(n: Int, last: Int) -> Int {
+  require n > 1
+  decreases last
+  claim is_prime(result) and is_divisor(result, n)
+  claim every p in 2..=last {
+    if is_prime(p) and is_divisor(p, n) { exponent_of(result, n) <= exponent_of(p, n) }
+  }
+
+  if last < 2 { return least_prime(n) }
+  rarest = rarest_prime(n, last - 1)
+  if is_prime(last) and 0 < exponent_of(last, n) < exponent_of(rarest, n) { last } else { rarest }
+}
+
+// The primes in n, from the largest exponent to the least.
+spec fn primes_of(n: Int) -> [Int] {
+  decreases n
+
+  if n <= 1 { return [] }
+  primes_of(without_prime(rarest_prime(n, n), n)) + [rarest_prime(n, n)]
+}
+
+pub spec fn pattern_of(n: Int) -> [Int] {
+  opaque
+  primes_of(n).map(p => exponent_of(p, n) + 1)
+}
+
+proof fn pattern_spells_number(n: Int) {
+  require n > 0
+  decreases n
+  claim are_different_primes(primes_of(n)) and every p in primes_of(n) { is_divisor(p, n) }
+  claim never_rises(pattern_of(n)) and number_for(primes_of(n), pattern_of(n)) == n
+
+  if n == 1 { return }
+  rarest = rarest_prime(n, n)
+  (e, m) = (exponent_of(rarest, n), without_prime(rarest, n))
+  splits_at_prime(rarest, n)
+  pattern_spells_number(m)
+  prove every p in primes_of(m) { is_divisor(p, n) and exponent_of(p, n) == exponent_of(p, m) } by {
+    divisor_of_divisor(p, m, n)
+    other_exponents_stay(p, m, rarest, e)
+  }
+
+  prove pattern_of(n) == pattern_of(m) + [e + 1]
+  spare_primes_are_ignored(primes_of(m), primes_of(n), pattern_of(m))
+}
+
+pub proof fn spare_primes_are_ignored(primes: [Int], more: [Int], parts: [Int]) {
+  require primes.is_prefix_of(more), parts.size <= primes.size
+  claim number_for(more, parts) == number_for(primes, parts)
+
+  if parts.size > 0 {
+    spare_primes_are_ignored(primes, more, parts[..parts.size - 1])
+  }
+}
+
+pub proof fn every_number_has_a_pattern(n: Int) {
+  require n > 0
+  claim is_pattern_for(pattern_of(n), divisor_count(n)) and fits_pattern(n, pattern_of(n))
+
+  pattern_spells_number(n)
+  primes = Wholes { values: primes_of(n) }
+  parts_multiply_to_count(primes.values, pattern_of(n))
+}
+
+// So the count 0 has no solution, and the count 1 has just one.
+pub proof fn only_one_has_one_divisor(n: Int) {
+  require n > 0
+  claim divisor_count(n) > 0 and (divisor_count(n) == 1) == (n == 1)
+
+  every_number_has_a_pattern(n)
+  if n > 1 { first_part_divides(pattern_of(n)) }
+}
