@@ -1,5 +1,6 @@
 // The spec's terms, defined by counting and adding, for claims to use. None of this is ever run.
 part proofs/divisibility, proofs/exponents, proofs/formulas, proofs/parts, proofs/powers
+part proofs/reducing
 
 import big
 
@@ -92,15 +93,17 @@ pub spec fn fits_pattern(n: Int, parts: [Int]) -> Bool {
 pub spec data Whole { value: Int }
 pub spec data Wholes { values: List<Int> }
 
+pub spec fn are_rising_primes(primes: [Int]) -> Bool {
+  every j in 0..primes.size {
+    is_prime(primes[j]) and every i in 0..j { primes[i] < primes[j] }
+  }
+}
+
 // Whether these are just the primes below `limit`, in increasing order.
 pub spec fn are_primes_below(primes: [Int], limit: Int) -> Bool {
-  (every j in 0..primes.size {
-    every i in 0..j { primes[i] < primes[j] }
-  })
-    and (every prime in primes { is_prime(prime) and prime < limit })
-    and every n in 0..limit {
-      if is_prime(n) { primes.has(n) }
-    }
+  are_rising_primes(primes) and (every prime in primes { prime < limit }) and every n in 0..limit {
+    if is_prime(n) { primes.has(n) }
+  }
 }
 
 pub spec fn are_first_primes(primes: [Int]) -> Bool {
