@@ -4,10 +4,13 @@
 // the target. Few parts can be composite. If a * b is the part at the prime p, then moving b to an
 // unused prime q multiplies the number by (q / p^a)^(b - 1). So in the smallest number, p^a is
 // below q, and the search need only try the few composites for which that's so.
+part proofs/smallest
+
 import big { Nat }
 import ./numbers { Power, is_less, minus_one, nat, one }
 import ./patterns { Pattern }
 import ./primes
+import ./theory { Whole, Wholes, is_divisor, is_prime, may_stay, number_for, product }
 
 // An example such as 2^1000000006 is left as a product.
 const max_digits = 10_000
@@ -18,6 +21,7 @@ pub data Example { pattern: Pattern, primes: List<Int> }
 // A search for the best parts to put at `primes`. There's a prime for each factor, so any pattern
 // with a composite part leaves the last of them spare. `head` has the parts that are being tried.
 type Merger { primes: [Int], head: List<Int>, best: List<Int> }
+  claim theory.are_rising_primes(@primes)
 
 // `factors` are the target's, with the smallest first. The target has to be above 1.
 pub fn find(factors: [Power]) -> Example {
@@ -47,33 +51,60 @@ pub fn find(factors: [Power]) -> Example {
 // Tries each way to go on from `head` that has another composite in it. `rest` has the target's
 // primes that are left, largest first.
 fn Merger.explore(edit self, rest: [Int]) {
-  if rest.size < 2 { return }
+  claim @head == old @head and @primes == old @primes
+  claim is_no_larger(@best, old @best, @primes)
+  claim beats_all_mergings(@best, @head, rest, @primes)
+
+  if rest.size < 2 {
+    proof too_few_to_merge(@best, @head, rest, @primes)
+    return
+  }
 
   prime = @primes[@head.size]
   spare = @primes[@primes.size - 1]
-  var ceiling = max_composite_at(prime, spare)
-  if @head.last() is some(previous) { ceiling = min(ceiling, previous) }
-  if ceiling < 4 { return }
+  limit = max_composite_at(prime, spare)
+  ceiling = min(limit, @head.last() else limit)
+  if ceiling < 4 {
+    proof too_low_to_merge(limit, @best, @head, rest, @primes)
+    return
+  }
 
   @head.push(rest[0])
   @explore(rest[1..])
   @head.pop()
+  proof after_prime(@best, @head, rest, @primes)
 
-  for part in rest[0] + 1..=ceiling {
-    if not is_worth_merging(part, prime, spare) { continue }
-    remaining = without_factors(rest, part) else continue
-    @head.push(part)
-    parts = @head + remaining
-    if is_smaller(parts, @best, @primes) { @best = parts }
-    @explore(remaining)
-    @head.pop()
+  for part in rest[0] + 1..ceiling + 1 {
+    invariant @head == old @head and @primes == old @primes
+    invariant is_no_larger(@best, old @best, @primes)
+    invariant beats_mergings(@best, part, @head, rest, @primes)
+
+    if is_worth_merging(part, prime, spare) and without_factors(rest, part) is some(remaining) {
+      spec earlier = @best
+      @head.push(part)
+      parts = @head + remaining
+      if is_smaller(parts, @best, @primes) { @best = parts }
+      @explore(remaining)
+      @head.pop()
+      proof after_merging(part, remaining, earlier, @best, @head, rest, @primes)
+    } else {
+      proof after_skipping(part, @best, @head, rest, @primes)
+    }
   }
+
+  proof after_ceiling(limit, max(rest[0], ceiling) + 1, @best, @head, rest, @primes)
 }
 
 // Returns the largest a for which prime^a is at most `spare`.
 fn max_cofactor(prime: Int, spare: Int) -> Int {
+  require prime > 1
+  claim result >= 0 and spare < big.power(prime, result + 1)
+
   var cofactor = 0, left = spare
   while left >= prime {
+    invariant cofactor >= 0 and spare < big.power(prime, cofactor) * (left + 1)
+
+    proof theory.scaling(big.power(prime, cofactor), left + 1, prime * (left / prime + 1))
     left /= prime
     cofactor += 1
   }
@@ -81,12 +112,36 @@ fn max_cofactor(prime: Int, spare: Int) -> Int {
   cofactor
 }
 
-fn max_composite_at(prime: Int, spare: Int) -> Int { max_cofactor(prime, spare).pow(2) }
+fn max_composite_at(prime: Int, spare: Int) -> Int {
+  claim bounds_composites(result, prime, spare)
+
+  cofactor = max_cofactor(prime, spare)
+  prove every part: Whole {
+    if may_stay(part.value, prime, spare) {
+      is_prime(part.value) or part.value <= cofactor * cofactor
+    }
+  } by {
+    cofactor_is_bounded(part.value, cofactor, prime, spare)
+  }
+
+  cofactor * cofactor
+}
 
 // Returns true if `part` is composite, and no split of it is sure to give a smaller number.
 fn is_worth_merging(part: Int, prime: Int, spare: Int) -> Bool {
+  spec is_wanted = may_stay(part, prime, spare) and not is_prime(part)
+  claim if is_wanted { result }
+
+  proof if is_wanted { theory.composite_splits(part) }
+  prove if is_wanted { theory.least_prime(part) <= part.isqrt() }
   for least in 2..=part.isqrt() {
-    if part % least == 0 { return part / least <= max_cofactor(prime, spare) }
+    invariant if is_wanted { least <= theory.least_prime(part) }
+
+    if part % least != 0 { continue }
+    cofactor = max_cofactor(prime, spare)
+    proof if is_wanted { cofactor_is_bounded(part, cofactor, prime, spare) }
+    prove is_divisor(least, part)
+    return part / least <= cofactor
   }
 
   false
@@ -94,8 +149,20 @@ fn is_worth_merging(part: Int, prime: Int, spare: Int) -> Bool {
 
 // Returns `factors` without the primes of `part`, or none if it doesn't have them all.
 fn without_factors(factors: [Int], part: Int) -> List<Int>? {
+  spec is_inside = are_falling_primes(factors) and is_divisor(part, product(factors))
+  claim if is_inside { result is not none }
+  claim if result is some(remaining) { is_left_by(remaining, part, factors) }
+
   var remaining = List<Int>(), left = part
-  for factor in factors {
+  for at, factor in factors {
+    invariant product(remaining) * part == product(factors[..at]) * left
+    invariant if is_inside { is_divisor(left, product(factors[at..])) }
+    invariant if are_falling_primes(factors) {
+      are_falling_primes(remaining)
+        and every kept in remaining { at > 0 and kept >= factors[at - 1] }
+    }
+
+    proof if is_inside { rest_has_part(left, factors[at..]) }
     if left % factor == 0 { left /= factor } else { remaining.push(factor) }
   }
 
@@ -104,8 +171,23 @@ fn without_factors(factors: [Int], part: Int) -> List<Int>? {
 
 // Compares the numbers that two lists of parts stand for, exactly. What they share is canceled.
 fn is_smaller(a: [Int], b: [Int], bases: [Int]) -> Bool {
+  require a.all(part => part > 0), b.all(part => part > 0)
+  claim if theory.are_rising_primes(bases) {
+    result == (number_for(bases, a) < number_for(bases, b))
+  }
+
   var only_a = one, only_b = one
+  spec var shared = 1
   for index in 0..max(a.size, b.size) {
+    invariant if theory.are_rising_primes(bases) { shared > 0 }
+    invariant number_up_to(index, a, bases) == shared * only_a.value()
+    invariant number_up_to(index, b, bases) == shared * only_b.value()
+
+    spec shared_part = min(a.get(index) else 1, b.get(index) else 1)
+    proof next_power(index, a, shared_part, shared, only_a.value(), bases)
+    proof next_power(index, b, shared_part, shared, only_b.value(), bases)
+    spec shared *= big.power(bases.get(index) else 1, shared_part - 1)
+
     // A part of 1 is a prime that isn't used.
     excess = (a.get(index) else 1) - (b.get(index) else 1)
     if excess > 0 { only_a = only_a.mul(nat(bases[index]).pow(excess)) }
