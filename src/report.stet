@@ -14,7 +14,7 @@ import ./patterns { Pattern, Patterns }
 import ./proving { decisions_were_right }
 import ./reasons
 import ./search { Search }
-import ./smallest
+import ./smallest { Example }
 import ./theory { Whole, Wholes, is_pattern_for }
 import ./verdicts { Extent, Gap, Verdict }
 
@@ -136,6 +136,13 @@ spec fn covered_every_number(target: Nat) -> Bool {
 }
 
 pub fn invert_count(target: Nat, budget: Budget) -> Verdict {
+  // The example gives exactly the target, and if it's called the smallest, then it is.
+  claim (print_example called) == (target.value() > 1)
+  claim before print_example(example, is_smallest) {
+    theory.divisor_count(example.value()) == target.value()
+      and if is_smallest and decisions_were_right() { example.is_least_with(target.value()) }
+  }
+
   // Every pattern gives exactly the target.
   claim before print_pattern(pattern) { is_pattern_for(pattern.parts(), target.value()) }
 
@@ -174,7 +181,7 @@ pub fn invert_count(target: Nat, budget: Budget) -> Verdict {
     return conclude(gaps, :all_found)
   }
 
-  print_example(factors, target)
+  print_example(find_example(factors, target), gaps.is_empty())
   if budget.limit == 0 { return conclude(gaps, :stopped_at_limit) }
 
   divisors = list_divisors(factors, budget, edit gaps) else return conclude(gaps, :nothing_found)
@@ -305,11 +312,19 @@ fn print_solution(number: Nat, powers: [Power]) {
   Console.print("{number} = {product_text(powers)}")
 }
 
-fn print_example(factors: [Factor], target: Nat) {
+fn find_example(factors: [Factor], target: Nat) -> Example {
+  spec powers = factors.map(factor => factor.power)
+  claim theory.divisor_count(result.value()) == target.value()
+  claim if numbers.is_factorization(powers) { result.is_least_with(numbers.product_value(powers)) }
+
   example = smallest.find(factors.map(factor => factor.power))
   if not checker.has_count(example.pattern, target) { panic("the example is wrong") }
-  is_sure = verdicts.factoring_gaps(factors).is_empty()
-  description = if is_sure { "The smallest is" } else { "The smallest that was found is" }
+  proof theory.parts_multiply_to_count(example.primes, example.pattern.parts())
+  example
+}
+
+fn print_example(example: Example, is_smallest: Bool) {
+  description = if is_smallest { "The smallest is" } else { "The smallest that was found is" }
   Console.print("There are infinitely many. {description}:")
   Console.print(example.text())
 }

@@ -4,7 +4,7 @@
 // the target. Few parts can be composite. If a * b is the part at the prime p, then moving b to an
 // unused prime q multiplies the number by (q / p^a)^(b - 1). So in the smallest number, p^a is
 // below q, and the search need only try the few composites for which that's so.
-part proofs/smallest
+part proofs/example, proofs/smallest
 
 import big { Nat }
 import ./numbers { Power, is_less, minus_one, nat, one }
@@ -18,6 +18,14 @@ const max_digits = 10_000
 // The number that has the pattern's exponents on `primes`.
 pub data Example { pattern: Pattern, primes: List<Int> }
 
+pub spec fn Example.value(self) -> Int { number_for(@primes, @pattern.parts()) }
+
+// Whether no smaller number has this many divisors.
+pub spec fn Example.is_least_with(self, count: Int) -> Bool {
+  opaque
+  every n in 1..@value() { theory.divisor_count(n) != count }
+}
+
 // A search for the best parts to put at `primes`. There's a prime for each factor, so any pattern
 // with a composite part leaves the last of them spare. `head` has the parts that are being tried.
 type Merger { primes: [Int], head: List<Int>, best: List<Int> }
@@ -26,26 +34,62 @@ type Merger { primes: [Int], head: List<Int>, best: List<Int> }
 // `factors` are the target's, with the smallest first. The target has to be above 1.
 pub fn find(factors: [Power]) -> Example {
   require not factors.is_empty()
+  claim theory.are_rising_primes(result.primes)
+    and result.primes.size == result.pattern.exponents.size
+  claim if numbers.is_factorization(factors) {
+    result.is_least_with(numbers.product_value(factors))
+  }
 
-  var bases = primes.first_primes(factors.sum(factor => factor.exponent))
-  max_composite = nat(max_composite_at(2, bases[bases.size - 1]))
+  bases = primes.first_primes(factors.sum(factor => factor.exponent))
+  max_composite = max_composite_at(2, bases[bases.size - 1])
+  (large, small) = separate(factors, max_composite)
 
-  // A factor above every possible composite is a part by itself, and comes before the others.
-  var exponents = List<Nat>(), small = List<Int>()
-  for _, factor in reverse factors {
-    if is_less(max_composite, factor.base) {
-      exponents.grow_by(factor.exponent, minus_one(factor.base))
+  var merger = Merger { primes: bases[large.exponents.size..], head: [], best: small }
+  merger.explore(small)
+
+  spec large_parts = large.parts()
+  pattern = Pattern { exponents: large.exponents + merger.best.map(part => nat(part - 1)) }
+  used = bases[..pattern.exponents.size]
+  prove pattern.parts() == large_parts + merger.best
+  proof theory.spare_primes_are_ignored(used, bases, pattern.parts())
+  prove every n in 1..number_for(used, pattern.parts()) {
+    if numbers.is_factorization(factors) {
+      theory.divisor_count(n) != numbers.product_value(factors)
+    }
+  } by {
+    spread_makes_target(factors)
+    best_is_smallest(n, merger.best, large_parts, small, max_composite, bases)
+  }
+
+  Example { pattern, primes: used }
+}
+
+// A factor above every possible composite is a part by itself, and comes before the others. Returns
+// the pattern for those, and the rest of the target's primes, largest first.
+fn separate(factors: [Power], max_composite: Int) -> (Pattern, List<Int>) {
+  claim result.0.parts() + result.1 == spread(factors) or not numbers.is_canonical(factors)
+  claim every part in result.0.parts() { part > max_composite }
+
+  var large = Pattern { exponents: [] }, small = List<Int>()
+  for at, factor in reverse factors {
+    invariant every part in large.parts() { part > max_composite }
+    invariant if numbers.is_canonical(factors) { large.parts() + small == spread(factors[at..]) }
+    invariant small.is_empty()
+      or any done in at..factors.size { factors[done].base.value() <= max_composite }
+
+    spec more = copies(factor.base.value(), factor.exponent)
+    if is_less(nat(max_composite), factor.base) {
+      spec earlier = large.parts()
+      large.exponents.grow_by(factor.exponent, minus_one(factor.base))
+      prove large.parts() == earlier + more
     } else {
+      spec earlier = small
       small.grow_by(factor.exponent, Int(factor.base.to_u64() else panic("it's small")))
+      prove small == earlier + more
     }
   }
 
-  var merger = Merger { primes: bases[exponents.size..], head: [], best: small }
-  merger.explore(small)
-  for part in merger.best { exponents.push(nat(part - 1)) }
-
-  bases.truncate(exponents.size)
-  Example { pattern: Pattern { exponents }, primes: bases }
+  (large, small)
 }
 
 // Tries each way to go on from `head` that has another composite in it. `rest` has the target's
@@ -205,9 +249,13 @@ pub fn Example.text(self) -> Text {
 
 // Returns none if there are more than `max_digits` of them.
 fn Example.digits(self) -> Text? {
+  claim if result is some(digits) { digits == decimal(@value()) }
+
   max_bits = 4 * max_digits  // A digit holds less than four bits.
   var number = one
   for index, exponent in @pattern.exponents {
+    invariant number.value() == number_for(@primes, @pattern.parts()[..index])
+
     if is_less(nat(max_bits), exponent) or number.bit_length() > max_bits { return none }
     small_exponent = Int(exponent.to_u64() else panic("it's small"))
     number = number.mul(nat(@primes[index]).pow(small_exponent))
