@@ -29,11 +29,11 @@ pub spec fn Example.is_least_with(self, count: Int) -> Bool {
 // A search for the best parts to put at `primes`. There's a prime for each factor, so any pattern
 // with a composite part leaves the last of them spare. `head` has the parts that are being tried.
 type Merger { primes: [Int], head: List<Int>, best: List<Int> }
-  claim theory.are_rising_primes(@primes)
+  claim theory.are_rising_primes(@primes) and are_positive(@head) and are_positive(@best)
 
 // `factors` are the target's, with the smallest first. The target has to be above 1.
 pub fn find(factors: [Power]) -> Example {
-  require not factors.is_empty()
+  require not factors.is_empty(), factors.all(factor => is_less(one, factor.base))
   claim theory.are_rising_primes(result.primes)
     and result.primes.size == result.pattern.exponents.size
   claim if numbers.is_factorization(factors) {
@@ -68,10 +68,12 @@ pub fn find(factors: [Power]) -> Example {
 // the pattern for those, and the rest of the target's primes, largest first.
 fn separate(factors: [Power], max_composite: Int) -> (Pattern, List<Int>) {
   claim result.0.parts() + result.1 == spread(factors) or not numbers.is_canonical(factors)
+  claim if every factor in factors { factor.base.value() > 0 } { are_positive(result.1) }
   claim every part in result.0.parts() { part > max_composite }
 
   var large = Pattern { exponents: [] }, small = List<Int>()
   for at, factor in reverse factors {
+    invariant if every each in factors { each.base.value() > 0 } { are_positive(small) }
     invariant every part in large.parts() { part > max_composite }
     invariant if numbers.is_canonical(factors) { large.parts() + small == spread(factors[at..]) }
     invariant small.is_empty()
@@ -95,6 +97,7 @@ fn separate(factors: [Power], max_composite: Int) -> (Pattern, List<Int>) {
 // Tries each way to go on from `head` that has another composite in it. `rest` has the target's
 // primes that are left, largest first.
 fn Merger.explore(edit self, rest: [Int]) {
+  proved require are_positive(rest)
   claim @head == old @head and @primes == old @primes
   claim is_no_larger(@best, old @best, @primes)
   claim beats_all_mergings(@best, @head, rest, @primes)
@@ -195,11 +198,13 @@ fn is_worth_merging(part: Int, prime: Int, spare: Int) -> Bool {
 fn without_factors(factors: [Int], part: Int) -> List<Int>? {
   spec is_inside = are_falling_primes(factors) and is_divisor(part, product(factors))
   claim if is_inside { result is not none }
+  claim if result is some(remaining) and are_positive(factors) { are_positive(remaining) }
   claim if result is some(remaining) { is_left_by(remaining, part, factors) }
 
   var remaining = List<Int>(), left = part
   for at, factor in factors {
     invariant product(remaining) * part == product(factors[..at]) * left
+    invariant if are_positive(factors) { are_positive(remaining) }
     invariant if is_inside { is_divisor(left, product(factors[at..])) }
     invariant if are_falling_primes(factors) {
       are_falling_primes(remaining)
@@ -215,7 +220,7 @@ fn without_factors(factors: [Int], part: Int) -> List<Int>? {
 
 // Compares the numbers that two lists of parts stand for, exactly. What they share is canceled.
 fn is_smaller(a: [Int], b: [Int], bases: [Int]) -> Bool {
-  require a.all(part => part > 0), b.all(part => part > 0)
+  proved require are_positive(a) and are_positive(b)
   claim if theory.are_rising_primes(bases) {
     result == (number_for(bases, a) < number_for(bases, b))
   }

@@ -1,6 +1,10 @@
 // Why the search tries every reduced form, and so can't miss the smallest number.
 part of smallest
 
+spec fn are_positive(parts: [Int]) -> Bool {
+  every part in parts { part > 0 }
+}
+
 spec fn are_falling_primes(factors: [Int]) -> Bool {
   theory.never_rises(factors) and every factor in factors { is_prime(factor) }
 }
