@@ -71,6 +71,8 @@ pub fn factor(n: Nat, means: Means) -> List<Factor> {
 
 // Returns the factors whose bases are proved to be prime.
 pub fn proved(factors: [Factor]) -> List<Power> {
+  claim if are_marked_truly(factors) { numbers.has_prime_bases(result) }
+
   factors.filter(found => found.primality is :prime).map(found => found.power)
 }
 

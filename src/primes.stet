@@ -80,6 +80,12 @@ pub fn max_large_exponent(n: Nat) -> Size { n.bit_length() / small_prime_bits }
 
 // Decides every number below 2^64. A larger one is either not prime, or unproved.
 pub fn screen(n: Nat) -> Primality {
+  // These are the conditions under which the test is known to have no exceptions.
+  claim if result is :prime and not is_prime(n.value()) {
+    n.bit_length() <= 64 and witnesses.all(base => passes_miller_rabin(n, nat(base)))
+  }
+
+  proof small_primes_are_right()
   if n.is_zero() or n == one { return :not_prime }
   if small_primes.first_where(prime => small_divides(prime, n)) is some(prime) {
     return if n == nat(prime) { :prime } else { :not_prime }

@@ -22,3 +22,14 @@ test "screening proves primes up to 2^64, and no further" {
   expect screen(parse("18446744073709551557")) == :prime
   expect screen(parse("18446744073709551629")) == :unproved
 }
+
+test "the witnesses are the first twelve primes, as the published result needs" {
+  expect witnesses.map(base => base) == List.filled_by(41, n => n).filter(n => model.is_prime(n))
+}
+
+test "one witness passes just the primes and its strong pseudoprimes" {
+  pseudoprimes = [2047, 3277, 4033, 4681, 8321, 15_841, 29_341, 42_799, 49_141]
+  for odd in 3..50_000 by 2 {
+    expect passes_miller_rabin(nat(odd), nat(2)) == (model.is_prime(odd) or pseudoprimes.has(odd))
+  }
+}

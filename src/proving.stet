@@ -77,6 +77,15 @@ fn prove_from(n: Nat, side: Side, factors: [Power]) -> Primality {
     every factor in factors { check_factor(n, _, _, factor.base) returned :prime }
   }
 
+  // The group is the one that has as many members as the neighbor, if n is prime.
+  claim before check_factor(_, group, order, _) {
+    match group {
+      :residues => side is :below and order.value() == n.value() - 1
+      :quadratic(d) =>
+        side is :above and order.value() == n.value() + 1 and is_nonsquare(d.value(), n.value())
+    }
+  }
+
   group: Group = match side {
     :below => :residues
     :above => :quadratic(find_nonsquare(n) else return :unproved)
@@ -93,6 +102,16 @@ fn prove_from(n: Nat, side: Side, factors: [Power]) -> Primality {
 // Looks for a member of the group whose order, modulo each prime in `n`, divides `order` but not
 // `order / prime`. Finding one is reported as `prime`, which it shows as far as this factor goes.
 fn check_factor(n: Nat, group: Group, order: Nat, prime: Nat) -> Primality {
+  claim if result is :prime {
+    any Group.gap(_, base, exponent, _) returned gap {
+      exponent.value() == order.value() / prime.value()
+        and gap.gcd(n) == one
+        and any Group.gap(_, same, whole, _) returned closed {
+          same == base and whole == order and closed.is_zero()
+        }
+    }
+  }
+
   part = numbers.divide(order, prime).quotient
   for base in 2..=max_base {
     if not group.gap(nat(base), order, n).is_zero() { return :not_prime }
@@ -104,8 +123,12 @@ fn check_factor(n: Nat, group: Group, order: Nat, prime: Nat) -> Primality {
   :unproved
 }
 
+spec fn is_nonsquare(d: Int, n: Int) -> Bool { n > 0 and big.power(d, (n - 1) / 2) % n == n - 1 }
+
 // Returns a number that isn't a square modulo `n`, by Euler's criterion.
 fn find_nonsquare(n: Nat) -> Nat? {
+  claim if result is some(d) { is_nonsquare(d.value(), n.value()) }
+
   last = minus_one(n)
   for small in 1..=max_base {
     // If n + 1 has many small factors, every small number is a square, but -1 usually isn't.

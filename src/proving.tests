@@ -57,3 +57,29 @@ test "a prime with hard neighbors stays unproved until there's enough effort" {
   expect decide(prime, no_effort) == :unproved
   expect decide(prime, Means { effort: 1 }) == :prime
 }
+
+test "every number near 2^64 is decided rightly" {
+  prime_offsets = [
+    -363, -353, -323, -279, -257, -189, -179, -95, -83, -59, 13, 37, 51, 81, 93, 141, 307, 331, 393,
+  ]
+  var n = parse("18446744073709551216")
+  for offset in -400..400 {
+    expect decide(n, no_effort) == if prime_offsets.has(offset) { :prime } else { :not_prime }
+    n = plus_one(n)
+  }
+}
+
+test "a proof rests on different primes that divide the neighbor" (start: u32, side: Side) {
+  n = Int(start) + 1000
+  factors = enough_factors(nat(n), side, no_effort) else panic("the neighbor is small")
+  bases = factors.map(factor => Int(factor.base.to_u64() else panic("it's small")))
+  expect bases.all(base => model.is_prime(base)) and Set.of(bases).size == bases.size
+  expect numbers.divides(numbers.product(factors), nat(if side is :below { n - 1 } else { n + 1 }))
+}
+
+test "a Lucas term agrees with repeated multiplication" (base: u8, d: u16, exponent: u8, m: u16) {
+  n = Int(m) + 2
+  var x = 1, y = 0
+  for _ in 0..exponent { (x, y) = ((x * base + y * d) % n, (y * base + x) % n) }
+  expect lucas_term(nat(base), nat(d), nat(exponent), nat(n)) == nat(y)
+}
