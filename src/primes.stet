@@ -82,7 +82,9 @@ pub fn max_large_exponent(n: Nat) -> Size { n.bit_length() / small_prime_bits }
 pub fn screen(n: Nat) -> Primality {
   // These are the conditions under which the test is known to have no exceptions.
   claim if result is :prime and not is_prime(n.value()) {
-    n.bit_length() <= 64 and witnesses.all(base => passes_miller_rabin(n, nat(base)))
+    n.bit_length() <= 64 and every witness in witnesses {
+      any passes_miller_rabin(tried, base) returned true { tried == n and base.value() == witness }
+    }
   }
 
   proof small_primes_are_right()
