@@ -62,6 +62,15 @@ pub fn invert(function: Function, target: Nat, budget: Budget) -> Verdict {
     function.never_gives(target.value())
   }
 
+  // A reason that says "only these prime powers" is given all of them.
+  claim before reasons.after_search(asked, divisors, found) {
+    asked == function
+      and divisors.product() == target.value()
+      and if decisions_were_right() {
+        candidates.are_all_for(found, function, divisors) and candidates.has_prime_bases(found)
+      }
+  }
+
   // A final verdict has a reason that needs no search, or a search with every branch resolved.
   claim if result.is_final() {
     reasons.at_a_glance returned some(_)
