@@ -1,6 +1,8 @@
 // Answers one question from start to end, and prints the answer as it goes.
 //
 // Only solutions begin with a digit, and only patterns with p1, so that a script can pick them out.
+part report_terms
+
 import big { Nat }
 import io
 import ./candidates { Candidate }
@@ -20,36 +22,15 @@ import ./verdicts { Extent, Gap, Verdict }
 
 pub data Budget { limit: Size?, effort: Effort, max_divisors: Size }
 
-spec fn is_fully_factored(factors: [Factor]) -> Bool {
-  every factor in factors { factor.primality is :prime }
-}
-
-// Whether a factor of the target was left in doubt, or its divisors were too many to list.
-spec fn has_gap_in_divisors() -> Bool {
-  (last factor_target returned factors and not is_fully_factored(factors))
-    or list_divisors returned none
-}
-
-spec fn is_right_answer(function: Function, target: Nat, number: Nat, powers: [Power]) -> Bool {
-  function.is_solution(number.value(), target.value())
-    and numbers.is_factorization(powers)
-    and numbers.product_value(powers) == number.value()
-}
-
-spec fn was_printed(n: Int) -> Bool {
-  any print_solution(number, _) returned _ { number.value() == n }
-}
-
-spec fn printed_every_solution(function: Function, target: Nat) -> Bool {
-  every n: Whole {
-    if function.is_solution(n.value, target.value()) { was_printed(n.value) }
-  }
-}
-
 pub fn invert(function: Function, target: Nat, budget: Budget) -> Verdict {
   // Every answer gives exactly the target, and comes with its factorization into primes.
   claim before print_solution(number, powers) {
     if decisions_were_right() { is_right_answer(function, target, number, powers) }
+  }
+
+  // Every answer appears once, in increasing order.
+  claim before print_solution(number, _) {
+    every print_solution(earlier, _) returned _ { earlier.value() < number.value() }
   }
 
   // Nothing is missing from a list that's called complete.
@@ -125,25 +106,6 @@ pub fn invert(function: Function, target: Nat, budget: Budget) -> Verdict {
   conclude(gaps, extent)
 }
 
-spec fn was_printed_as_pattern(parts: [Int]) -> Bool {
-  any print_pattern(pattern) returned _ { pattern.parts() == parts }
-}
-
-spec fn printed_every_pattern(target: Nat) -> Bool {
-  every parts: Wholes {
-    if is_pattern_for(parts.values, target.value()) { was_printed_as_pattern(parts.values) }
-  }
-}
-
-// Whether each number with this divisor count fits one of the patterns that were printed.
-spec fn covered_every_number(target: Nat) -> Bool {
-  every n: Whole {
-    if n.value > 0 and theory.divisor_count(n.value) == target.value() {
-      any print_pattern(pattern) returned _ { theory.fits_pattern(n.value, pattern.parts()) }
-    }
-  }
-}
-
 pub fn invert_count(target: Nat, budget: Budget) -> Verdict {
   // The example gives exactly the target, and if it's called the smallest, then it is.
   claim (print_example called) == (target.value() > 1)
@@ -154,6 +116,11 @@ pub fn invert_count(target: Nat, budget: Budget) -> Verdict {
 
   // Every pattern gives exactly the target.
   claim before print_pattern(pattern) { is_pattern_for(pattern.parts(), target.value()) }
+
+  // Every pattern appears once, in dictionary order.
+  claim before print_pattern(pattern) {
+    every print_pattern(earlier) returned _ { earlier.parts() < pattern.parts() }
+  }
 
   // Nothing is missing from a list that's called complete.
   claim if result is :complete and target != one {
