@@ -216,8 +216,6 @@ fn powers_of(prime: Nat, rank: Size, function: Function, divisors: Divisors) -> 
   proof if divisors.is_exact() { divisors.ends() }
   var found = List<Candidate>(), power = Power { base: prime, exponent: 1 }
   loop {
-    invariant power.base == prime and power.exponent >= 1
-    invariant every candidate in found { candidate.power.base == prime and candidate.rank == rank }
     invariant if divisors.is_exact() {
       every candidate in found { candidate.has_right_share(function, divisors) }
     }
@@ -241,7 +239,6 @@ fn powers_of(prime: Nat, rank: Size, function: Function, divisors: Divisors) -> 
 
     if is_less(divisors.target(), value) { return found }
     if divisors.find(value) is some(share) {
-      proof if divisors.is_exact() { divisors.lists(value.value()) }
       found.push(Candidate { power: copy power, number: power.number(), share, rank })
     }
 

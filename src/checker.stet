@@ -122,8 +122,6 @@ fn comes_before(first: Pattern, second: Pattern) -> Bool {
   a = first.exponents
   b = second.exponents
   for i in 0..min(a.size, b.size) {
-    invariant first.parts()[..i] == second.parts()[..i]
-
     proof a[i].equals_by_value(b[i])
     if a[i] != b[i] { return is_less(a[i], b[i]) }
   }

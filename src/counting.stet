@@ -83,7 +83,6 @@ fn list_gains(edit gains: List<Gain>, ways: [Nat], divisors: Divisors, share: Po
       has_gained_at(d, old gains, gains, ways, divisors, share)
     }
   } by {
-    divisors.lists(d)
     if is_divisor(divisors.value_at(share), d) { rest_is_visited(divisors, share, d) }
   }
 }
@@ -93,11 +92,5 @@ fn add_gains(edit ways: [Nat], gains: [Gain]) {
     ways[position].value() == (old ways)[position].value() + gain_at(gains, position)
   }
 
-  for at, (position, gain) in gains {
-    invariant every other in 0..ways.size {
-      ways[other].value() == (old ways)[other].value() + gain_at(gains[..at], other)
-    }
-
-    ways[position] = ways[position].add(gain)
-  }
+  for (position, gain) in gains { ways[position] = ways[position].add(gain) }
 }

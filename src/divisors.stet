@@ -69,14 +69,10 @@ pub fn Divisors.new(factors: [Power]) -> Divisors {
 
   var values: List<Nat> = [one]
   for at, factor in factors {
-    invariant values.size == position_count(factors[..at])
     invariant if is_factorization(factors) { has_every_divisor(values, factors[..at]) }
 
     spec start = values
     for earlier in 0..values.size * factor.exponent {
-      invariant values.size == start.size + earlier
-        and has_rounds(values, start, factor.base.value())
-
       values.push(values[earlier].mul(factor.base))
     }
 
@@ -145,12 +141,7 @@ fn add_rounds(edit found: List<Position>, rounds: Size, stride: Int) {
   claim found.size == size + rounds * size and (old found).is_prefix_of(found)
   claim every i in size..found.size { found[i] == found[i - size] + stride }
 
-  for earlier in 0..found.size * rounds {
-    invariant found.size == size + earlier and (old found).is_prefix_of(found)
-    invariant every i in size..found.size { found[i] == found[i - size] + stride }
-
-    found.push(found[earlier] + stride)
-  }
+  for earlier in 0..found.size * rounds { found.push(found[earlier] + stride) }
 }
 
 // Returns the last of the factors' bases that's in the divisor at `position`.

@@ -66,7 +66,6 @@ pub proof fn value_is_positive(function: Function, n: Int) {
   decreases n
   claim function.value_of(n) > 0
 
-  theory.values_at_one()
   if n == 1 { return }
   p = theory.least_prime(n)
   (e, m) = (theory.exponent_of(p, n), theory.without_prime(p, n))
@@ -79,8 +78,6 @@ pub proof fn value_is_positive(function: Function, n: Int) {
 proof fn value_at_power_is_positive(function: Function, p: Int, e: Int) {
   require p > 1, e >= 1
   claim function.value_at_power(p, e) > 0
-
-  theory.sum_is_between_powers(p, e)
 }
 
 // Each prime power of a number has a share of the number's value, and the rest makes up the rest.
@@ -96,7 +93,6 @@ pub proof fn value_splits(function: Function, p: Int, n: Int) {
   with_new_prime(function, p, e, m)
   value_is_positive(function, m)
   value_at_power_is_positive(function, p, e)
-  theory.divides_product(function.value_of(m), share)
 }
 
 // A list that's as long as the count has no room for a missing solution.
@@ -122,7 +118,6 @@ pub proof fn formula_meets_definition(function: Function, powers: [Power]) {
   require numbers.is_canonical(powers), numbers.has_prime_bases(powers)
   claim function.value_at(powers) == function.value_of(numbers.product_value(powers))
 
-  theory.values_at_one()
   if powers.last() is some(last) {
     rest = powers[..powers.size - 1]
     formula_meets_definition(function, rest)

@@ -94,13 +94,7 @@ proof fn newton_step(n: Int, degree: Int, guess: Int, share: Int, next: Int) {
   claim n < big.power(next + 1, degree)
   claim next < guess or big.power(guess, degree) <= n
 
-  scale = big.power(guess, degree - 1)
   theory.above_tangent(next + 1, guess, degree)
-  theory.scaling(scale, share + 1, degree * (next + 1) - (degree - 1) * guess)
-  if next >= guess {
-    theory.scaling(degree, guess, next)
-    theory.scaling(scale, guess, share)
-  }
 }
 
 pub spec fn Power.value(self) -> Int { big.power(@base.value(), @exponent) }

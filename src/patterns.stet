@@ -89,12 +89,6 @@ fn finish_pattern(edit steps: List<Step>, divisors: Divisors) {
   }
 
   loop {
-    invariant every parts: Wholes {
-      if is_wanted(parts.values, divisors) and is_pending(parts.values, old steps, divisors) {
-        is_pending(parts.values, steps, divisors)
-      }
-    }
-
     step = steps[steps.size - 1]
     if step.part() == step.left { break }
     next = step_from(divisors, step.left - step.part(), divisors.values[step.part()])
@@ -139,8 +133,6 @@ fn Patterns.backtrack(edit self) {
         if is_held_back(parts.values, steps, @divisors) {
           is_held_back(parts.values, @steps, @divisors)
         }
-      } by {
-        held_back_below(parts.values, steps, @divisors)
       }
 
       continue
@@ -179,9 +171,7 @@ fn step_from(divisors: Divisors, left: Position, ceiling: Nat) -> Step {
       any found in parts { found == divisors.position_of(part) }
     }
   } by {
-    divisors.positions_subtract(part, d)
     divisors.lists(part)
-    prove floor.value() <= part
   }
 
   parts.sort_with((a, b) => is_less(divisors.values[b], divisors.values[a]))

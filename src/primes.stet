@@ -22,13 +22,11 @@ pub fn primes_below(limit: Size) -> List<Int> {
 
   var primes = List<Int>(), is_crossed_out = List.filled(limit, false)
   for n in 2..limit {
-    invariant theory.are_primes_below(primes, n) and is_crossed_out.size == limit
     invariant every m in 2..limit {
       if is_crossed_out[m] { not is_prime(m) } else { is_prime(m) or least_prime(m) >= n }
     }
 
     if is_crossed_out[n] { continue }
-    prove is_prime(n)
     primes.push(n)
     cross_out(edit is_crossed_out, n)
     prove every m in 2..limit {
@@ -47,15 +45,9 @@ fn cross_out(edit is_crossed_out: [Bool], prime: Int) {
     is_crossed_out[m] == ((old is_crossed_out)[m] or (m >= prime * prime and is_divisor(prime, m)))
   }
 
-  proof theory.divides_product(prime, prime)
   for multiple in prime * prime..is_crossed_out.size by prime {
     invariant is_divisor(prime, multiple)
-    invariant every m in 0..is_crossed_out.size {
-      is_crossed_out[m]
-        == ((old is_crossed_out)[m] or (prime * prime <= m < multiple and is_divisor(prime, m)))
-    }
 
-    proof theory.next_multiple(prime, multiple)
     is_crossed_out[multiple] = true
   }
 }

@@ -18,7 +18,6 @@ pub fn at_a_glance(function: Function, target: Nat) -> Text? {
       target.value() > 0 and (function is :sum or target.value() == 1 or target.value() % 2 == 0)
     }
   } by {
-    functions.value_is_positive(function, n.value)
     theory.totient_is_even_past_two(n.value)
   }
 

@@ -247,9 +247,6 @@ fn print_solutions(
 
   var search = Search(divisors, found), checker = Checker(function, target), shown = 0
   while search.next() is some(powers) {
-    invariant checker.function == function
-      and checker.target == target
-      and search.candidates == found
     invariant checker.accepted.size == shown and print_solution.calls.size == shown
     invariant every number in checker.accepted { was_printed(number.value()) }
     invariant every print_solution(number, _) returned _ { checker.accepted.has(number) }
@@ -264,6 +261,8 @@ fn print_solutions(
   }
 
   if nat(shown) != total { panic("the search and the count disagree") }
+
+  // There are as many different solutions here as there can be, however the search found them.
   prove every n: Whole {
     if are_prime
         and function.has_at_most(total.value(), target.value())
@@ -350,8 +349,6 @@ fn print_patterns(target: Nat, divisors: Divisors, limit: Size?) -> Extent {
     }
   } by {
     theory.every_number_has_a_pattern(n.value)
-    parts = Wholes { values: theory.pattern_of(n.value) }
-    prove was_printed_as_pattern(parts.values)
   }
 
   :all_found

@@ -73,9 +73,10 @@ fn separate(factors: [Power], max_composite: Int) -> (Pattern, List<Int>) {
 
   var large = Pattern { exponents: [] }, small = List<Int>()
   for at, factor in reverse factors {
+    // Between them, the two lists have the primes of the factors that are done.
+    invariant if numbers.is_canonical(factors) { large.parts() + small == spread(factors[at..]) }
     invariant if every each in factors { each.base.value() > 0 } { are_positive(small) }
     invariant every part in large.parts() { part > max_composite }
-    invariant if numbers.is_canonical(factors) { large.parts() + small == spread(factors[at..]) }
     invariant small.is_empty()
       or any done in at..factors.size { factors[done].base.value() <= max_composite }
 
@@ -122,8 +123,6 @@ fn Merger.explore(edit self, rest: [Int]) {
   proof after_prime(@best, @head, rest, @primes)
 
   for part in rest[0] + 1..ceiling + 1 {
-    invariant @head == old @head and @primes == old @primes
-    invariant is_no_larger(@best, old @best, @primes)
     invariant beats_mergings(@best, part, @head, rest, @primes)
 
     if is_worth_merging(part, prime, spare) and without_factors(rest, part) is some(remaining) {
@@ -151,7 +150,6 @@ fn max_cofactor(prime: Int, spare: Int) -> Int {
   while left >= prime {
     invariant cofactor >= 0 and spare < big.power(prime, cofactor) * (left + 1)
 
-    proof theory.scaling(big.power(prime, cofactor), left + 1, prime * (left / prime + 1))
     left /= prime
     cofactor += 1
   }
@@ -180,7 +178,6 @@ fn is_worth_merging(part: Int, prime: Int, spare: Int) -> Bool {
   claim if is_wanted { result }
 
   proof if is_wanted { theory.composite_splits(part) }
-  prove if is_wanted { theory.least_prime(part) <= part.isqrt() }
   for least in 2..=part.isqrt() {
     invariant if is_wanted { least <= theory.least_prime(part) }
 
@@ -204,8 +201,6 @@ fn without_factors(factors: [Int], part: Int) -> List<Int>? {
   var remaining = List<Int>(), left = part
   for at, factor in factors {
     invariant product(remaining) * part == product(factors[..at]) * left
-    invariant if are_positive(factors) { are_positive(remaining) }
-    invariant if is_inside { is_divisor(left, product(factors[at..])) }
     invariant if are_falling_primes(factors) {
       are_falling_primes(remaining)
         and every kept in remaining { at > 0 and kept >= factors[at - 1] }

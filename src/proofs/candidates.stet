@@ -6,21 +6,12 @@ proof fn value_grows(function: Function, p: Int, low: Int, high: Int) {
   decreases high
   claim function.value_at_power(p, low) <= function.value_at_power(p, high)
 
-  if high > low {
-    value_grows(function, p, low, high - 1)
-    theory.larger_exponent(p, high - 2, high - 1)
-    theory.scaling(p - 1, big.power(p, high - 2), big.power(p, high - 1))
-  }
+  if high > low { value_grows(function, p, low, high - 1) }
 }
 
 proof fn totient_base_is_listed(power: PrimePower, divisors: Divisors) {
   require divisors.is_exact(), power.could_contribute(:totient, divisors.product())
   claim divisors.value_at(divisors.position_of(power.prime - 1)) == power.prime - 1
-
-  theory.divides_product(power.prime - 1, big.power(power.prime, power.exponent - 1))
-  value = Function.totient.value_at_power(power.prime, power.exponent)
-  theory.divisor_of_divisor(power.prime - 1, value, divisors.product())
-  divisors.lists(power.prime - 1)
 }
 
 proof fn large_exponent_is_tried(power: PrimePower, sum: Int) {
@@ -28,10 +19,8 @@ proof fn large_exponent_is_tried(power: PrimePower, sum: Int) {
   claim 10 * power.exponent <= big.bit_size(sum)
   claim sum % 2 == (power.exponent + 1) % 2
 
-  theory.divisors_of_prime(2, power.prime)
   theory.sum_of_odd_powers(power.prime, power.exponent)
   theory.sum_is_between_powers(power.prime, power.exponent)
-  big.power_of_two_is_shift(10)
   theory.larger_base(big.power(2, 10), power.prime, power.exponent)
   theory.power_of_power(2, 10, power.exponent)
   big.bit_size_upper_bound(sum)

@@ -116,12 +116,6 @@ proof fn counts_one_more_group(
   require divisors.is_exact(), start.size == ways.size == divisors.values.size
   require every at in 0..ways.size { ways[at].value() == start[at].value() + gain_at(gains, at) }
   claim counts_all(ways, [], divisors, groups[..done + 1], [])
-
-  prove every d in 1..=divisors.product() {
-    if is_divisor(d, divisors.product()) { divisors.position_of(d) < ways.size }
-  } by {
-    divisors.lists(d)
-  }
 }
 
 proof fn rest_is_visited(divisors: Divisors, share: Position, d: Int) {
@@ -138,9 +132,6 @@ proof fn rest_is_visited(divisors: Divisors, share: Position, d: Int) {
   divisors.ends()
   divisors.positions_subtract(part, d)
   divisors.positions_subtract(part, target)
-  divisors.lists(target / part)
-  theory.has_cofactor(part, d)
-  theory.has_cofactor(part, target)
   theory.common_factor_cancels(part, d / part, target / part)
 }
 
@@ -175,7 +166,6 @@ proof fn rest_is_made_from(n: Int, p: Int, groups: [[Candidate]], powers: [Candi
       is_divisor(q, n) and power_in(rest, q) == power_in(n, q)
     }
   } by {
-    theory.divisor_of_divisor(q, rest, n)
     theory.other_exponents_stay(q, rest, p, theory.exponent_of(p, n))
   }
 }
@@ -230,7 +220,6 @@ proof fn solution_is_made(n: Int, function: Function, divisors: Divisors, found:
     }
   } by {
     functions.value_splits(function, p, n)
-    prove power_in(n, p).could_contribute(function, divisors.product())
     power_is_in_a_group(power_in(n, p), found)
   }
 

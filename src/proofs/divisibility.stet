@@ -4,69 +4,43 @@ part of theory
 pub proof fn divides_product(a: Int, b: Int) {
   require a > 0, b > 0
   claim is_divisor(a, a * b) and is_divisor(b, a * b) and a * b / a == b and a * b / b == a
-
-  big.division_is_unique(a * b, a, b, 0)
-  big.division_is_unique(a * b, b, a, 0)
 }
 
 pub proof fn has_cofactor(d: Int, n: Int) {
   require is_divisor(d, n)
   claim d * (n / d) == n and is_divisor(n / d, n) and d <= n
   claim if d > 1 { n / d < n }
-
-  prove d * (n / d) == n
-
-  divides_product(d, n / d)
 }
 
 pub proof fn divides_multiple(d: Int, n: Int, factor: Int) {
   require is_divisor(d, n), factor > 0
   claim is_divisor(d, n * factor)
-
-  has_cofactor(d, n)
-  big.multiply_both_sides(factor, d * (n / d), n)
-  divides_product(d, n / d * factor)
 }
 
 pub proof fn divisor_of_divisor(a: Int, b: Int, c: Int) {
   require is_divisor(a, b), is_divisor(b, c)
   claim is_divisor(a, c)
-
-  has_cofactor(b, c)
-  divides_multiple(a, b, c / b)
 }
 
 pub proof fn common_factor_cancels(factor: Int, d: Int, n: Int) {
   require factor > 0, d > 0, n > 0
   claim is_divisor(factor * d, factor * n) == is_divisor(d, n)
-
-  big.multiply_both_sides(factor, n, n / d * d + n % d)
-  big.division_is_unique(factor * n, factor * d, n / d, factor * (n % d))
 }
 
 pub proof fn adding_a_multiple(d: Int, multiple: Int, n: Int) {
   require is_divisor(d, multiple), n > 0
   claim is_divisor(d, multiple + n) == is_divisor(d, n)
-
-  has_cofactor(d, multiple)
-  big.division_is_unique(multiple + n, d, multiple / d + n / d, n % d)
 }
 
 pub proof fn next_multiple(d: Int, multiple: Int) {
   require is_divisor(d, multiple)
   claim is_divisor(d, multiple + d)
-  claim every n in multiple + 1..multiple + d { not is_divisor(d, n) } by {
-    adding_a_multiple(d, multiple, n - multiple)
-  }
-
-  adding_a_multiple(d, multiple, d)
+  claim every n in multiple + 1..multiple + d { not is_divisor(d, n) }
 }
 
 pub proof fn divisors_of_prime(d: Int, p: Int) {
   require is_prime(p)
   claim is_divisor(d, p) == (d == 1 or d == p)
-
-  if is_divisor(d, p) { has_cofactor(d, p) }
 }
 
 // Euclid's lemma. If p divides a * b, then so it does with a remainder in place of a.
@@ -75,28 +49,13 @@ pub proof fn prime_divides_a_factor(p: Int, a: Int, b: Int) {
   decreases a
   claim is_divisor(p, a * b) == (is_divisor(p, a) or is_divisor(p, b))
 
-  if is_divisor(p, a) {
-    divides_multiple(p, a, b)
-    return
-  }
-
-  if is_divisor(p, b) {
-    divides_multiple(p, b, a)
-    return
-  }
-
-  if a == 1 or not is_divisor(p, a * b) { return }
+  if a == 1 or is_divisor(p, a) or is_divisor(p, b) or not is_divisor(p, a * b) { return }
 
   if a > p {
-    big.multiply_both_sides(b, a, a / p * p + a % p)
-    divides_product(p, a / p * b)
     adding_a_multiple(p, p * (a / p * b), a % p * b)
     prime_divides_a_factor(p, a % p, b)
   } else {
     divisors_of_prime(a, p)
-    big.multiply_both_sides(b, p, p / a * a + p % a)
-    divides_product(p, b)
-    divides_multiple(p, a * b, p / a)
     adding_a_multiple(p, a * b * (p / a), p % a * b)
     prime_divides_a_factor(p, p % a, b)
   }
@@ -107,11 +66,8 @@ pub proof fn divisor_without_prime(d: Int, p: Int, n: Int) {
   require is_prime(p), d > 0, n > 0, not is_divisor(p, d)
   claim is_divisor(d, p * n) == is_divisor(d, n)
 
-  if is_divisor(d, n) { divides_multiple(d, n, p) }
   if is_divisor(d, p * n) {
     cofactor = p * n / d
-    has_cofactor(d, p * n)
-    divides_product(p, n)
     prime_divides_a_factor(p, d, cofactor)
     common_factor_cancels(d, p, cofactor)
     common_factor_cancels(p, d, n)
@@ -125,7 +81,6 @@ pub proof fn prime_divides_power(p: Int, base: Int, exponent: Int) {
   if exponent > 0 {
     prime_divides_power(p, base, exponent - 1)
     prime_divides_a_factor(p, base, big.power(base, exponent - 1))
-    divisors_of_prime(p, base)
   }
 }
 

@@ -49,12 +49,6 @@ proof fn next_digit(factors: [Power], at: Int, d: Int) {
 
   digit_fits(factors, at, d)
   lowest_digit(factors[at..], d)
-  big.division_is_unique(
-    digits,
-    radix,
-    position_in(factors[at + 1..], d),
-    exponent_of(factors[at].base.value(), d),
-  )
 }
 
 proof fn digits_add(factors: [Power], a: Int, b: Int) {
@@ -135,17 +129,12 @@ pub proof fn Divisors.positions_subtract(self, part: Int, d: Int) {
   claim @position_of(d / part) == @position_of(d) - @position_of(part)
   claim is_divisor(d / part, @product()) and is_divisor(part, @product())
 
-  theory.has_cofactor(part, d)
   digits_add(@factors, part, d / part)
-  theory.divisor_of_divisor(part, d, @product())
-  theory.divisor_of_divisor(d / part, d, @product())
 }
 
 pub proof fn Divisors.lists(self, d: Int) {
   require @is_exact(), is_divisor(d, @product())
   claim @position_of(d) < @values.size and @values[@position_of(d)].value() == d
-
-  theory.has_cofactor(d, @product())
 }
 
 pub proof fn Divisors.ends(self) {
@@ -155,7 +144,6 @@ pub proof fn Divisors.ends(self) {
 
   digits_add(@factors, 1, 1)
   product_comes_last(@factors)
-  @lists(@product())
 }
 
 proof fn position_in_round(found: [Position], size: Int, stride: Int, at: Int, round: Int) {
@@ -186,8 +174,6 @@ proof fn strip_next(rest: Int, e: Int, n: Int, factors: [Power], at: Int) {
 
   theory.split_is_unique(p, e, rest)
   digit_fits(factors, at, rest * big.power(p, e))
-  theory.divides_product(rest, big.power(p, e))
-  theory.divisor_of_divisor(rest, rest * big.power(p, e), product_value(factors))
   prove every i, factor in factors {
     if i != at {
       exponent_of(factor.base.value(), rest * big.power(p, e))

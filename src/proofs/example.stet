@@ -27,7 +27,6 @@ proof fn spread_makes_target(factors: [Power]) {
     spread_makes_target(factors[1..])
     theory.product_splits(spread(factors), spread(factors[1..]).size)
     numbers.product_with_one_more(factors[1..], 0, first)
-    prove factors[1..][..0] + [first] + factors[1..][0..] == factors
   }
 }
 
@@ -37,10 +36,7 @@ proof fn number_splits(head: [Int], tail: [Int], bases: [Int]) {
   claim number_for(bases, head + tail)
     == number_for(bases, head) * number_for(bases[head.size..], tail)
 
-  if tail.size > 0 {
-    number_splits(head, tail[..tail.size - 1], bases)
-    prove (head + tail)[..head.size + tail.size - 1] == head + tail[..tail.size - 1]
-  }
+  if tail.size > 0 { number_splits(head, tail[..tail.size - 1], bases) }
 }
 
 // A prime that's above every possible composite is a part by itself.
@@ -59,18 +55,9 @@ proof fn large_primes_lead(parts: [Int], all: [Int], count: Int, limit: Int, bas
   first_part(parts[at..], all[..at], all[at..], bases)
   if not is_prime(parts[at]) {
     theory.larger_base(2, bases[at], parts[at] / theory.least_prime(parts[at]))
-    composite_is_bounded(parts[at], limit, 2, bases[bases.size - 1])
   }
 
   merging_passes_prime(parts[at..], all[..at], all[at..], bases)
-  prove all[..at] + [all[at]] == all[..count]
-}
-
-proof fn tail_is_merging(tail: [Int], head: [Int], rest: [Int], bases: [Int]) {
-  require is_merging(tail, head, rest, bases), head.size <= bases.size
-  claim is_merging(tail, [], rest, bases[head.size..])
-
-  prove every at, part in tail { part == (head + tail)[head.size + at] }
 }
 
 proof fn best_is_smallest(
@@ -96,16 +83,12 @@ proof fn best_is_smallest(
   all = large + small
   theory.each_part_has_a_prime(all)
   parts = theory.reduced_parts(n, bases)
-  prove all[..large.size] == large and all[large.size..] == small
   if parts != all {
     large_primes_lead(parts, all, large.size, limit, bases)
-    tail_is_merging(parts[large.size..], large, small, bases)
     beats_merging(Wholes { values: parts[large.size..] }, best, [], small, later)
   }
 
   tail = parts[large.size..]
-  prove parts == large + tail
   number_splits(large, tail, bases)
-  number_splits(large, best, bases)
   theory.scaling(number_for(bases, large), number_for(later, best), number_for(later, tail))
 }

@@ -21,23 +21,14 @@ pub proof fn splits_at_prime(p: Int, n: Int) {
   claim without_prime(p, n) * big.power(p, exponent_of(p, n)) == n
   claim is_divisor(without_prime(p, n), n)
 
-  if is_divisor(p, n) {
-    splits_at_prime(p, n / p)
-    has_cofactor(p, n)
-  }
-
-  divides_product(without_prime(p, n), big.power(p, exponent_of(p, n)))
+  if is_divisor(p, n) { splits_at_prime(p, n / p) }
 }
 
 pub proof fn split_is_unique(p: Int, e: Int, m: Int) {
   require p > 1, e >= 0, m > 0, not is_divisor(p, m)
   claim exponent_of(p, m * big.power(p, e)) == e and without_prime(p, m * big.power(p, e)) == m
 
-  if e > 0 {
-    split_is_unique(p, e - 1, m)
-    prove m * big.power(p, e) == p * (m * big.power(p, e - 1))
-    divides_product(p, m * big.power(p, e - 1))
-  }
+  if e > 0 { split_is_unique(p, e - 1, m) }
 }
 
 pub proof fn splits_multiply(p: Int, a: Int, b: Int) {
@@ -50,7 +41,6 @@ pub proof fn splits_multiply(p: Int, a: Int, b: Int) {
   (e, m) = (exponent_of(p, a) + exponent_of(p, b), without_prime(p, a) * without_prime(p, b))
   prime_divides_a_factor(p, without_prime(p, a), without_prime(p, b))
   big.exponents_add(p, exponent_of(p, a), exponent_of(p, b))
-  prove a * b == m * big.power(p, e)
   split_is_unique(p, e, m)
 }
 
@@ -59,9 +49,7 @@ pub proof fn split_of_divisor(p: Int, d: Int, n: Int) {
   claim exponent_of(p, d) <= exponent_of(p, n)
   claim is_divisor(without_prime(p, d), without_prime(p, n))
 
-  has_cofactor(d, n)
   splits_multiply(p, d, n / d)
-  divides_product(without_prime(p, d), without_prime(p, n / d))
 }
 
 pub proof fn other_exponents_stay(p: Int, m: Int, other: Int, e: Int) {

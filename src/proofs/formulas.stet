@@ -48,22 +48,12 @@ proof fn split_divisors(p: Int, n: Int, m: Int, degree: Int, last: Int) {
   if last == 0 { return }
   split_divisors(p, n, m, degree, last - 1)
   quotient_steps_up(p, last)
-  if is_divisor(p, last) {
-    has_cofactor(p, last)
-    common_factor_cancels(p, last / p, n)
-    if is_divisor(last, m) { divisor_of_divisor(p, last, m) }
-  }
+  if is_divisor(p, last) { common_factor_cancels(p, last / p, n) }
 }
 
 proof fn quotient_steps_up(p: Int, n: Int) {
   require p > 0, n > 0
   claim n / p == (n - 1) / p + Int(is_divisor(p, n))
-
-  if is_divisor(p, n) {
-    big.division_is_unique(n - 1, p, n / p - 1, p - 1)
-  } else {
-    big.division_is_unique(n - 1, p, n / p, n % p - 1)
-  }
 }
 
 proof fn totals_with_one_more(p: Int, e: Int, m: Int) {
@@ -102,8 +92,6 @@ pub proof fn divisors_with_new_prime(p: Int, e: Int, m: Int) {
   divisors_with_new_prime(p, e - 1, m)
   totals_with_one_more(p, e - 1, m)
   geometric_series(p, e - 1)
-  prove big.power(p, e) * m == p * (big.power(p, e - 1) * m)
-  big.multiply_both_sides(divisor_sum(m), sum_of_powers(p, e), p * sum_of_powers(p, e - 1) + 1)
 }
 
 // How many numbers from 1 to `last` share no factor with n.
@@ -116,14 +104,6 @@ proof fn coprimes_is_count(n: Int, last: Int) {
   claim coprimes(n, last) == range_list(1, last + 1).count(k => shares_no_factor(k, n))
 
   if last > 0 { coprimes_is_count(n, last - 1) }
-}
-
-proof fn shared_factor(d: Int, k: Int, n: Int) {
-  require d > 1, is_divisor(d, k), is_divisor(d, n)
-  claim not shares_no_factor(k, n) and not shares_no_factor(n, k)
-
-  has_cofactor(d, k)
-  has_cofactor(d, n)
 }
 
 spec fn shared_prime(k: Int, n: Int) -> Int {
@@ -146,13 +126,6 @@ spec fn last_shared(k: Int, n: Int, last: Int) -> Int {
   last_shared(k, n, last - 1)
 }
 
-proof fn sharing_is_mutual(k: Int, n: Int) {
-  claim shares_no_factor(k, n) == shares_no_factor(n, k)
-
-  if not shares_no_factor(k, n) { shared_factor(shared_prime(k, n), k, n) }
-  if not shares_no_factor(n, k) { shared_factor(shared_prime(n, k), k, n) }
-}
-
 proof fn sharing_with_product(k: Int, p: Int, n: Int) {
   require is_prime(p), k > 0, n > 0
   claim shares_no_factor(k, p * n) == (shares_no_factor(k, n) and not is_divisor(p, k))
@@ -160,27 +133,8 @@ proof fn sharing_with_product(k: Int, p: Int, n: Int) {
   if not shares_no_factor(k, p * n) {
     q = shared_prime(k, p * n)
     prime_divides_a_factor(q, p, n)
-    divisors_of_prime(q, p)
-    if q != p { shared_factor(q, k, n) }
   } else {
     divides_product(p, n)
-    if is_divisor(p, k) { shared_factor(p, k, p * n) }
-    if not shares_no_factor(k, n) {
-      divides_multiple(shared_prime(k, n), n, p)
-      shared_factor(shared_prime(k, n), k, p * n)
-    }
-  }
-}
-
-proof fn sharing_repeats(n: Int, start: Int, k: Int) {
-  require is_divisor(n, start), k > 0
-  claim shares_no_factor(start + k, n) == shares_no_factor(k, n)
-
-  prove every d in 2..=n {
-    if is_divisor(d, n) { is_divisor(d, start + k) == is_divisor(d, k) }
-  } by {
-    divisor_of_divisor(d, n, start)
-    adding_a_multiple(d, start, k)
   }
 }
 
@@ -188,10 +142,7 @@ proof fn coprimes_repeat(n: Int, start: Int, more: Int) {
   require is_divisor(n, start), more >= 0
   claim coprimes(n, start + more) == coprimes(n, start) + coprimes(n, more)
 
-  if more > 0 {
-    coprimes_repeat(n, start, more - 1)
-    sharing_repeats(n, start, more)
-  }
+  if more > 0 { coprimes_repeat(n, start, more - 1) }
 }
 
 proof fn coprimes_in_laps(n: Int, laps: Int) {
@@ -200,7 +151,6 @@ proof fn coprimes_in_laps(n: Int, laps: Int) {
 
   if laps > 1 {
     coprimes_in_laps(n, laps - 1)
-    divides_product(laps - 1, n)
     coprimes_repeat(n, (laps - 1) * n, n)
   }
 }
@@ -214,14 +164,7 @@ proof fn split_coprimes(p: Int, n: Int, last: Int) {
 
   if last == 0 { return }
   split_coprimes(p, n, last - 1)
-  quotient_steps_up(p, last)
-  sharing_with_product(last, p, n)
-  if is_divisor(p, last) {
-    has_cofactor(p, last)
-    sharing_with_product(n, p, last / p)
-    sharing_is_mutual(last, n)
-    sharing_is_mutual(last / p, n)
-  }
+  if is_divisor(p, last) { sharing_with_product(n, p, last / p) }
 }
 
 proof fn totient_with_one_more(p: Int, n: Int) {
@@ -231,7 +174,6 @@ proof fn totient_with_one_more(p: Int, n: Int) {
   divides_product(p, n)
   split_coprimes(p, n, p * n)
   coprimes_in_laps(n, p)
-  coprimes_is_count(n, n)
   coprimes_is_count(p * n, p * n)
 }
 
@@ -240,20 +182,15 @@ pub proof fn totient_with_new_prime(p: Int, e: Int, m: Int) {
   claim totient(big.power(p, e) * m) == (big.power(p, e) - big.power(p, e - 1)) * totient(m)
 
   n = big.power(p, e - 1) * m
-  prove big.power(p, e) * m == p * n
   totient_with_one_more(p, n)
   if e > 1 {
     totient_with_new_prime(p, e - 1, m)
     prime_divides_power(p, p, e - 1)
-    divides_multiple(p, big.power(p, e - 1), m)
   }
 }
 
 pub proof fn values_at_one() {
   claim totient(1) == 1 and divisor_sum(1) == 1 and divisor_count(1) == 1
-
-  power_sum_is_total(1, 1)
-  coprimes_is_count(1, 1)
 }
 
 pub proof fn totient_is_even_past_two(n: Int) {
@@ -261,15 +198,9 @@ pub proof fn totient_is_even_past_two(n: Int) {
   decreases n
   claim if n <= 2 { totient(n) == 1 } else { is_divisor(2, totient(n)) }
 
-  values_at_one()
   if n == 1 { return }
   p = least_prime(n)
-  has_cofactor(p, n)
   totient_is_even_past_two(n / p)
   totient_with_one_more(p, n / p)
   divisors_of_prime(2, p)
-  if n / p > 2 {
-    divides_multiple(2, totient(n / p), p)
-    divides_multiple(2, totient(n / p), p - 1)
-  }
 }

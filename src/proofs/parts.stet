@@ -18,7 +18,6 @@ pub proof fn parts_multiply_to_count(primes: [Int], parts: [Int]) {
   require are_different_primes(primes), parts.size <= primes.size, every part in parts { part > 0 }
   claim divisor_count(number_for(primes, parts)) == product(parts)
 
-  values_at_one()
   if parts.is_empty() { return }
   last = parts.size - 1
   parts_multiply_to_count(primes, parts[..last])
@@ -38,8 +37,6 @@ pub proof fn first_part_divides(parts: [Int]) {
   claim product(parts) == parts[0] * product(parts[1..]) and is_divisor(parts[0], product(parts))
   claim (product(parts) == parts[0]) == (parts.size == 1)
 
-  product_splits(parts, 1)
-  divides_product(parts[0], product(parts[1..]))
   if parts.size > 1 { first_part_divides(parts[1..]) }
 }
 
@@ -139,5 +136,4 @@ pub proof fn only_one_has_one_divisor(n: Int) {
   claim divisor_count(n) > 0 and (divisor_count(n) == 1) == (n == 1)
 
   every_number_has_a_pattern(n)
-  if n > 1 { first_part_divides(pattern_of(n)) }
 }

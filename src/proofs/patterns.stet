@@ -51,10 +51,7 @@ proof fn tail_is_listed(parts: [Int], depth: Int, divisors: Divisors) {
 
   theory.product_splits(parts, depth)
   theory.first_part_divides(parts[depth..])
-  theory.divides_product(theory.product(parts[..depth]), left)
   divisors.positions_subtract(parts[depth], left)
-  divisors.lists(left)
-  divisors.lists(parts[depth])
 }
 
 proof fn step_has_part(parts: [Int], depth: Int, step: Step, ceiling: Int, divisors: Divisors) {
@@ -77,7 +74,6 @@ proof fn pending_at_first(parts: [Int], step: Step, divisors: Divisors) {
   divisors.ends()
   tail_is_listed(parts, 0, divisors)
   step_has_part(parts, 0, step, divisors.product(), divisors)
-  prove has_taken(parts, 0, [step], divisors)
 }
 
 proof fn pending_after_step(parts: [Int], steps: [Step], next: Step, divisors: Divisors) {
@@ -95,15 +91,6 @@ proof fn pending_after_step(parts: [Int], steps: [Step], next: Step, divisors: D
   if is_under_way(parts, steps, divisors) {
     tail_is_listed(parts, steps.size - 1, divisors)
     step_has_part(parts, steps.size, next, divisors.value_at(part), divisors)
-    prove has_taken(parts, steps.size, steps + [next], divisors)
-  } else {
-    prove every depth in 0..steps.size {
-      if has_taken(parts, depth, steps, divisors) {
-        has_taken(parts, depth, steps + [next], divisors)
-      }
-    }
-
-    prove is_held_back(parts, steps + [next], divisors)
   }
 }
 
@@ -125,17 +112,6 @@ spec fn is_spelled_by(pattern: Pattern, steps: [Step], divisors: Divisors) -> Bo
   }
 }
 
-proof fn held_back_below(parts: [Int], steps: [Step], divisors: Divisors) {
-  require is_held_back(parts, steps, divisors), steps[steps.size - 1].parts.size == 1
-  claim is_held_back(parts, steps[..steps.size - 1], divisors)
-
-  prove every depth in 0..steps.size - 1 {
-    if has_taken(parts, depth, steps, divisors) {
-      has_taken(parts, depth, steps[..steps.size - 1], divisors)
-    }
-  }
-}
-
 proof fn pending_after_part(parts: [Int], steps: [Step], rest: Step, divisors: Divisors) {
   require is_held_back(parts, steps, divisors)
 
@@ -145,8 +121,4 @@ proof fn pending_after_part(parts: [Int], steps: [Step], rest: Step, divisors: D
   require rest.left == step.left, rest.parts == step.parts[..max(step.parts.size - 1, 0)]
 
   claim is_pending(parts, later, divisors)
-
-  prove every depth in 0..steps.size {
-    if has_taken(parts, depth, steps, divisors) { has_taken(parts, depth, later, divisors) }
-  }
 }

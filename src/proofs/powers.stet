@@ -12,8 +12,6 @@ pub proof fn larger_base(low: Int, high: Int, e: Int) {
 pub proof fn larger_exponent(base: Int, low: Int, high: Int) {
   require base > 0, 0 <= low <= high
   claim big.power(base, low) <= big.power(base, high)
-
-  big.exponents_add(base, low, high - low)
 }
 
 pub proof fn power_of_power(base: Int, inner: Int, outer: Int) {
@@ -39,7 +37,6 @@ pub proof fn above_tangent(x: Int, near: Int, e: Int) {
   (lower, upper) = ((e - 1) * x - (e - 2) * near, e * x - (e - 1) * near)
   scaling(x, scale * lower, big.power(x, e - 1))
   scaling(e - 1, 0, (x - near) * (x - near))
-  scaling(scale, near * upper, x * lower)
 }
 
 pub proof fn scaling(factor: Int, low: Int, high: Int) {
@@ -52,12 +49,7 @@ pub proof fn sum_is_between_powers(p: Int, e: Int) {
   claim big.power(p, e) <= sum_of_powers(p, e) <= big.power(p + 1, e)
   claim if e >= 2 { sum_of_powers(p, e) < big.power(p + 1, e) }
 
-  if e > 0 {
-    sum_is_between_powers(p, e - 1)
-    geometric_series(p, e - 1)
-    larger_base(1, p + 1, e - 1)
-    scaling(p, sum_of_powers(p, e - 1), big.power(p + 1, e - 1))
-  }
+  if e > 0 { sum_is_between_powers(p, e - 1) }
 }
 
 pub proof fn sum_of_odd_powers(p: Int, e: Int) {
@@ -65,9 +57,5 @@ pub proof fn sum_of_odd_powers(p: Int, e: Int) {
   claim big.power(p, e) % 2 == 1 and sum_of_powers(p, e) > 0
   claim sum_of_powers(p, e) % 2 == (e + 1) % 2
 
-  if e > 0 {
-    sum_of_odd_powers(p, e - 1)
-    lower = big.power(p, e - 1)
-    big.division_is_unique(p * lower, 2, p / 2 * lower + lower / 2, 1)
-  }
+  if e > 0 { sum_of_odd_powers(p, e - 1) }
 }

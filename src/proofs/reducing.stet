@@ -27,15 +27,11 @@ proof fn one_more_prime(p: Int, n: Int) {
   claim prime_count(p * n) == prime_count(n) + 1
 
   least = least_prime(p * n)
-  divides_product(p, n)
   if least == p { return }
   prime_divides_a_factor(least, p, n)
-  divisors_of_prime(least, p)
   has_cofactor(least, n)
   one_more_prime(p, n / least)
   one_more_prime(least, n / least)
-  big.multiply_both_sides(p, n, least * (n / least))
-  divides_product(least, p * (n / least))
 }
 
 proof fn prime_counts_add(a: Int, b: Int) {
@@ -45,9 +41,7 @@ proof fn prime_counts_add(a: Int, b: Int) {
 
   if b == 1 { return }
   least = least_prime(b)
-  has_cofactor(least, b)
   prime_counts_add(a, b / least)
-  big.multiply_both_sides(a, b, least * (b / least))
   one_more_prime(least, a * (b / least))
 }
 
@@ -60,7 +54,6 @@ pub proof fn each_part_has_a_prime(parts: [Int]) {
     rest = parts[..parts.size - 1]
     each_part_has_a_prime(rest)
     prime_counts_add(product(rest), last)
-    if is_prime(last) { one_more_prime(last, 1) }
   }
 }
 
@@ -73,13 +66,7 @@ proof fn with_one_part(primes: [Int], parts: [Int], at: Int, part: Int) {
     == number_for(primes, others) * big.power(primes[at], part - 1)
 
   last = parts.size - 1
-  if at < last {
-    with_one_part(primes, parts[..last], at, part)
-    prove parts.with_item_at(at, part)[..last] == parts[..last].with_item_at(at, part)
-    prove others[..last] == parts[..last].with_item_at(at, 1)
-  } else {
-    prove parts.with_item_at(at, part)[..last] == others[..last]
-  }
+  if at < last { with_one_part(primes, parts[..last], at, part) }
 }
 
 spec fn is_improvement(better: [Int], parts: [Int], primes: [Int]) -> Bool {
@@ -116,8 +103,6 @@ proof fn with_two_parts(primes: [Int], parts: [Int], at: Int, first: Int, second
 
   with_one_part(primes, parts.with_item_at(at - 1, first), at, second)
   with_one_part(primes, others, at - 1, first)
-  prove others.with_item_at(at - 1, first) == parts.with_item_at(at - 1, first).with_item_at(at, 1)
-  prove others.with_item_at(at - 1, 1) == others
 }
 
 proof fn swap_is_smaller(others: Int, p: Int, q: Int, low: Int, high: Int) {
@@ -128,11 +113,6 @@ proof fn swap_is_smaller(others: Int, p: Int, q: Int, low: Int, high: Int) {
   big.exponents_add(p, low, high - low)
   big.exponents_add(q, low, high - low)
   larger_base(p, q, high - low)
-  shared = others * big.power(p, low) * big.power(q, low)
-  prove shared > 0
-  prove others * big.power(p, high) * big.power(q, low) == shared * big.power(p, high - low)
-  prove others * big.power(p, low) * big.power(q, high) == shared * big.power(q, high - low)
-  scaling(shared, big.power(p, high - low) + 1, big.power(q, high - low))
 }
 
 spec fn with_split(parts: [Int], at: Int, primes: [Int]) -> [Int] {
@@ -165,11 +145,6 @@ proof fn split_is_smaller(others: Int, p: Int, q: Int, kept: Int, moved: Int) {
   larger_base(q, big.power(p, kept), moved - 1)
   power_of_power(p, kept, moved - 1)
   big.exponents_add(p, kept - 1, kept * (moved - 1))
-  scaling(
-    others * big.power(p, kept - 1),
-    big.power(q, moved - 1) + 1,
-    big.power(p, kept * (moved - 1)),
-  )
 }
 
 // The last place before `end` where a part rises or may not stay, or -1.
@@ -230,7 +205,6 @@ proof fn first_primes_are_no_larger(n: Int, last: Int, primes: [Int]) {
   claim if parts.size <= primes.size { number_for(primes, parts) <= n }
 
   if last < 2 {
-    values_at_one()
     if n > 1 { prove is_divisor(least_prime(n), n) }
     return
   }
@@ -242,9 +216,6 @@ proof fn first_primes_are_no_larger(n: Int, last: Int, primes: [Int]) {
 
   (e, m) = (exponent_of(last, n), without_prime(last, n))
   splits_at_prime(last, n)
-  prove every p in last..=m { not (is_prime(p) and is_divisor(p, m)) } by {
-    divisor_of_divisor(p, m, n)
-  }
 
   first_primes_are_no_larger(m, last - 1, primes)
   divisors_with_new_prime(last, e, m)
@@ -253,7 +224,6 @@ proof fn first_primes_are_no_larger(n: Int, last: Int, primes: [Int]) {
   prove prime <= last
   larger_base(prime, last, e)
   scaling(big.power(prime, e), number_for(primes, parts_in_order(m, last - 1)), m)
-  scaling(m, big.power(prime, e), big.power(last, e))
 }
 
 pub spec fn reduced_parts(n: Int, primes: [Int]) -> [Int] {

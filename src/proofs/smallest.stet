@@ -22,13 +22,6 @@ spec fn bounds_composites(limit: Int, prime: Int, spare: Int) -> Bool {
   }
 }
 
-proof fn composite_is_bounded(part: Int, limit: Int, prime: Int, spare: Int) {
-  require bounds_composites(limit, prime, spare), may_stay(part, prime, spare), not is_prime(part)
-  claim part <= limit
-
-  prove Whole { value: part }.value <= limit
-}
-
 proof fn cofactor_is_bounded(part: Int, most: Int, prime: Int, spare: Int) {
   require prime > 1, most >= 0, spare < big.power(prime, most + 1)
   require may_stay(part, prime, spare), not is_prime(part)
@@ -89,14 +82,8 @@ proof fn first_part(tail: [Int], head: [Int], rest: [Int], bases: [Int]) {
     and is_divisor(tail[0], product(rest))
     and tail[0] * product(tail[1..]) == product(rest)
 
-  prove every at, part in tail { part == (head + tail)[head.size + at] and part > 1 }
-  prove every at, part in tail { part <= tail[0] } by {
-    prove part == (head + tail)[head.size + at]
-  }
-
   if tail.size > 0 { theory.first_part_divides(tail) }
   if rest.size > 0 { theory.first_part_divides(rest) }
-  prove tail.size > 0 and rest.size > 0
   theory.prime_divides_a_part(rest[0], tail)
   if is_prime(tail[0]) { theory.prime_divides_a_part(tail[0], rest) }
 }
@@ -107,8 +94,6 @@ proof fn merging_goes_on(tail: [Int], head: [Int], rest: [Int], remaining: [Int]
   claim tail[1..] == remaining or is_merging(tail[1..], head + [tail[0]], remaining, bases)
 
   first_part(tail, head, rest, bases)
-  prove head + [tail[0]] + tail[1..] == head + tail
-  prove product(tail[1..]) == product(remaining)
 }
 
 proof fn merging_passes_prime(tail: [Int], head: [Int], rest: [Int], bases: [Int]) {
@@ -117,7 +102,6 @@ proof fn merging_passes_prime(tail: [Int], head: [Int], rest: [Int], bases: [Int
 
   theory.first_part_divides(rest)
   merging_goes_on(tail, head, rest, rest[1..], bases)
-  prove tail == [tail[0]] + tail[1..] and rest == [rest[0]] + rest[1..]
 }
 
 // Somewhere in a merging is a composite, which is at least 4, and could stay at an earlier prime.
@@ -137,12 +121,9 @@ proof fn merging_needs_room(
   first_part(tail, head, rest, bases)
   if tail[0] == rest[0] {
     merging_passes_prime(tail, head, rest, bases)
-    first_part(tail[1..], head + [rest[0]], rest[1..], bases)
     merging_needs_room(tail[1..], head + [rest[0]], rest[1..], bases, prime, limit)
   } else {
-    theory.composite_splits(tail[0])
     theory.larger_base(prime, bases[head.size], tail[0] / theory.least_prime(tail[0]))
-    composite_is_bounded(tail[0], limit, prime, bases[bases.size - 1])
   }
 }
 
@@ -153,9 +134,6 @@ proof fn merging_needs_two(tail: [Int], head: [Int], rest: [Int], bases: [Int]) 
   first_part(tail, head, rest, bases)
   if rest.size >= 2 { return }
   theory.first_part_divides(rest)
-  theory.divisors_of_prime(tail[0], rest[0])
-  merging_passes_prime(tail, head, rest, bases)
-  first_part(tail[1..], head + [rest[0]], rest[1..], bases)
 }
 
 proof fn too_few_to_merge(best: [Int], head: [Int], rest: [Int], bases: [Int]) {
@@ -188,8 +166,6 @@ proof fn after_prime(best: [Int], head: [Int], rest: [Int], bases: [Int]) {
   } by {
     first_part(tail.values, head, rest, bases)
     merging_passes_prime(tail.values, head, rest, bases)
-    beats_merging(Wholes { values: tail.values[1..] }, best, head + [rest[0]], rest[1..], bases)
-    prove head + [rest[0]] + tail.values[1..] == head + tail.values
   }
 }
 
@@ -229,12 +205,7 @@ proof fn after_merging(
       is_no_larger(best, head + tail.values, bases)
     }
   } by {
-    first_part(tail.values, head, rest, bases)
     merging_goes_on(tail.values, head, rest, remaining, bases)
-    prove head + [part] + tail.values[1..] == head + tail.values
-    if tail.values[1..] != remaining {
-      beats_merging(Wholes { values: tail.values[1..] }, best, head + [part], remaining, bases)
-    }
   }
 }
 
@@ -248,9 +219,6 @@ proof fn after_ceiling(limit: Int, end: Int, best: [Int], head: [Int], rest: [In
     if is_merging(tail.values, head, rest, bases) { (tail.values.first() else 0) < end }
   } by {
     first_part(tail.values, head, rest, bases)
-    if not is_prime(tail.values[0]) {
-      composite_is_bounded(tail.values[0], limit, bases[head.size], bases[bases.size - 1])
-    }
   }
 }
 
@@ -270,7 +238,6 @@ proof fn next_power(at: Int, parts: [Int], shared_part: Int, shared: Int, only: 
   claim number_up_to(at + 1, parts, bases)
     == shared * big.power(base, shared_part - 1) * (only * big.power(base, part - shared_part))
 
-  prove number_up_to(at + 1, parts, bases) == shared * only * big.power(base, part - 1)
   big.exponents_add(base, shared_part - 1, part - shared_part)
 }
 
@@ -283,7 +250,6 @@ proof fn rest_has_part(part: Int, factors: [Int]) {
 
   theory.first_part_divides(factors)
   if is_divisor(factors[0], part) {
-    theory.has_cofactor(factors[0], part)
     theory.common_factor_cancels(factors[0], part / factors[0], product(factors[1..]))
   } else {
     theory.divisor_without_prime(part, factors[0], product(factors[1..]))
