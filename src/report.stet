@@ -43,6 +43,13 @@ pub fn invert(function: Function, target: Nat, budget: Budget) -> Verdict {
     function.never_gives(target.value())
   }
 
+  // With every branch resolved, there are no more solutions than it says that it found.
+  claim every print_total(total) returned _ {
+    result is :unresolved
+      or not decisions_were_right()
+      or function.has_at_most(total.value(), target.value())
+  }
+
   // A reason that says "only these prime powers" is given all of them.
   claim before reasons.after_search(asked, divisors, found) {
     asked == function
@@ -59,6 +66,7 @@ pub fn invert(function: Function, target: Nat, budget: Budget) -> Verdict {
         and any candidates.find returned found { found.unproved.is_empty() })
   }
 
+  claim before print_solutions(limit: limit) { limit == budget.limit }
   claim if result is :complete { print_solutions returned :all_found }
   claim (result is :unresolved)
     == (has_gap_in_divisors()
@@ -101,7 +109,7 @@ pub fn invert(function: Function, target: Nat, budget: Budget) -> Verdict {
     return conclude(gaps, :nothing_found)
   }
 
-  Console.print("Found {total} {if total == one { "solution" } else { "solutions" }}.")
+  print_total(total)
   extent = print_solutions(function, target, divisors, found.proved, total, budget.limit)
   conclude(gaps, extent)
 }
@@ -134,6 +142,7 @@ pub fn invert_count(target: Nat, budget: Budget) -> Verdict {
 
   claim (result is :no_solution) == (target.value() == 0)
   claim if result is :complete and target == one { Console.print("1 = 1") called }
+  claim before print_patterns(limit: limit) { limit == budget.limit }
   claim if budget.limit == 0 { result is not :complete }
   claim (result is :unresolved) == has_gap_in_divisors()
 
@@ -151,7 +160,7 @@ pub fn invert_count(target: Nat, budget: Budget) -> Verdict {
   factors = factor_target(noun, target, budget.effort)
   var gaps = verdicts.factoring_gaps(factors)
   if target == one {
-    Console.print("Found 1 solution.")
+    print_total(one)
     if budget.limit == 0 { return conclude(gaps, :stopped_at_limit) }
     Console.print("1 = 1")
     return conclude(gaps, :all_found)
@@ -202,6 +211,10 @@ fn list_divisors(factors: [Factor], budget: Budget, edit gaps: List<Gap>) -> Div
   }
 
   Divisors(powers)
+}
+
+fn print_total(total: Nat) {
+  Console.print("Found {total} {if total == one { "solution" } else { "solutions" }}.")
 }
 
 fn print_solutions(

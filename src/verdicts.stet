@@ -54,6 +54,8 @@ pub fn factoring_gaps(factors: [Factor]) -> List<Gap> {
 pub fn closing_lines(gaps: [Gap], extent: Extent) -> List<Text> {
   claim result.has("The list is complete.") == (judge(gaps, extent) is :complete)
   claim result.has("There is no solution.") == (judge(gaps, extent) is :no_solution)
+  claim result.has("Answers may be missing, because not every branch was resolved:")
+    == (judge(gaps, extent) is :unresolved)
   claim result.has("The list stops here because of --limit.") == (extent is :stopped_at_limit)
 
   var lines = List<Text>()
