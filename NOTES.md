@@ -27,4 +27,6 @@
 - A smallest example of more than 10,000 digits, such as 2^1000000006, is shown only as a product.
 - While a factor of a divisor count is in doubt, the example is only "the smallest that was found".
 - A `--limit` that leaves nothing out doesn't stop a list from being called complete.
+- `count` with `--limit 0` lists no divisors, so `--max-divisors` doesn't apply to it. A factor
+  that's in doubt still leaves it unresolved.
 - `--effort` counts steps and not time, so a command prints the same on every machine.

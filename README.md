@@ -72,22 +72,44 @@ as it goes: the 16 million whose totient is 16! take 45 s and 1 GB.
 
 ## How it's checked
 
-**Proved**
-- The factors that are shown for a target multiply to it.
-- The check on a solution passes exactly when its bases increase, the textbook formula on its
-  factors gives the target, and their product is above the solution before it.
-- The check on a pattern passes only if the pattern has the target as its divisor count.
-- The verdict "complete" is reached only if the listing ran to its end, with no factor of the target
-  and no candidate left in doubt. So is "no solution", unless the target is ruled out before any
-  search, as 0 and an odd totient are. The words that are printed for a verdict are only tested.
+The claims are about the definitions in src/theory.stet, which count and add up divisors and count
+the numbers that share no factor. The textbook formulas are proved from those. The main claims are
+on `invert` and `invert_count` in src/report.stet, and most of the lemmas are in src/proofs/.
 
-**Checked on every run.** Each solution, pattern and smallest example goes through those checks
-before it's printed, and patterns are checked to be in order. A finished list of solutions is
-compared with a count that's worked out separately. The program stops if any of these fails.
+**Taken on trust.** The proofs about answers assume that the prime test was right each time that it
+called a number prime or composite in that run. Below 2^64 that's a Miller-Rabin test that has no
+exceptions there, and above it Pocklington's or Morrison's theorem. Those results aren't proved
+here, and the arithmetic of the tests is only tested. It's proved that no larger number is called
+prime by Miller-Rabin alone, and that the factors for a theorem multiply to an F with (F - 1)^2 > n.
+
+**Proved**
+- If it says that there's no solution, then there is none.
+- With every branch resolved, no prime power that could contribute is overlooked, and there are no
+  more solutions than it says that it found.
+- A list of patterns that's called complete has every pattern, and every number with that divisor
+  count fits one of them.
+- No number below the example that's called the smallest has that divisor count.
+- A list is called complete only if it ran to its end. The verdict is "unresolved" exactly when a
+  factor or a candidate was left in doubt, or the divisors were needed and were too many. Each
+  verdict gets its own closing words.
+- `--limit N` lists at most N answers, and is blamed only if N is 0 or the search had another.
+- The factors that are found for a target multiply to it.
+
+**Checked on every run.** The program stops if one of these checks fails. What each one guarantees
+is proved, but that they never fail is only tested.
+- A solution is checked before it's printed. It then gives exactly the target, is above all those
+  before it, and comes with different primes whose powers multiply to it.
+- A finished list of solutions has to be as long as the count. So one that's called complete has
+  every solution, though the search that lists them isn't proved.
+- A pattern is checked before it's printed. It then gives the target for any different primes, has
+  its largest exponent first, and comes after all those before it, so it comes once.
+- The smallest example is checked to have the target as its divisor count.
 
 **Only tested**
-- That no solution or pattern is missing, that the smallest example is the smallest, and that the
-  reasons for no solution are true. Small targets are compared with a scan, and large ones with a
-  plain search and with published counts.
-- That what's called prime is prime. Below 2^64 that's decided by a Miller-Rabin test that has no
-  exceptions there, and above it by Pocklington's or Morrison's theorem.
+- That the number of solutions isn't too high when `--limit` cuts the list.
+- The lines of a reason for no solution, which are compared with the definitions for small targets.
+- Reading the command line, the exit code for each verdict, and how factors, patterns and the
+  example are written out.
+- That a run ends, and how long it takes.
+
+Small targets are compared with a scan, and large ones with a plain search and with published counts.
