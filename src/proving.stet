@@ -53,13 +53,15 @@ fn neighbor(n: Nat, side: Side) -> Nat {
   }
 }
 
+// A prime in n could be as small as F - 1, and there mustn't be room for two of those.
+spec fn are_enough(factors: [Power], n: Nat) -> Bool {
+  least = numbers.product_value(factors) - 1
+  least * least > n.value()
+}
+
 // Returns as few proved factors of the neighbor as a proof needs, or none if they're too few.
 fn enough_factors(n: Nat, side: Side, means: Means) -> List<Power>? {
-  // A prime in n could be as small as F - 1, and there mustn't be room for two of those.
-  claim if result is some(factors) {
-    least = numbers.product_value(factors) - 1
-    least * least > n.value()
-  }
+  claim if result is some(factors) { are_enough(factors, n) }
 
   var powers = factoring.proved(factoring.factor(neighbor(n, side), means))
   powers.sort_with((a, b) => is_less(b.number(), a.number()))
@@ -73,6 +75,7 @@ fn enough_factors(n: Nat, side: Side, means: Means) -> List<Power>? {
 }
 
 fn prove_from(n: Nat, side: Side, factors: [Power]) -> Primality {
+  proved require are_enough(factors, n)
   claim if result is :prime {
     every factor in factors { check_factor(n, _, _, factor.base) returned :prime }
   }

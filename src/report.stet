@@ -159,6 +159,9 @@ pub fn invert_count(target: Nat, budget: Budget) -> Verdict {
 
   factors = factor_target(noun, target, budget.effort)
   var gaps = verdicts.factoring_gaps(factors)
+
+  // Any other target is above 1, which is slow to prove without this step.
+  proof target.equals_by_value(one)
   if target == one {
     print_total(one)
     if budget.limit == 0 { return conclude(gaps, :stopped_at_limit) }
