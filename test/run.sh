@@ -39,3 +39,16 @@ expect_text out "wasn't split"
 "$PROGRAM" totient 2432902008176640000 | head -n 3 > out
 expect_text out 'Found 8389371542 solutions.'
 expect_text out '2432902011297772771 = 1510913251 * 1610219521'
+
+# A full disk ends the run with a message, whatever the verdict and however long the list.
+expect_lost_output() {
+  code=0
+  timeout 20 "$PROGRAM" "$@" > /dev/full 2> err || code=$?
+  [ "$code" = 101 ] || { echo "$* on a full disk: expected exit code 101, but got $code"; exit 1; }
+  expect_text err 'preimage: output was lost'
+}
+
+expect_lost_output totient 14
+expect_lost_output sum 147573952589676412927 --effort 0
+expect_lost_output totient 2432902008176640000
+expect_lost_output count 1606938044258990275541962092341162602522202993782792835301376  # 2^200
