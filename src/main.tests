@@ -1,4 +1,5 @@
 // These tests run the real main on a simulated machine.
+import system { FakeEnv, FakeLog }
 import server/scenarios { CommandResult, run_command }
 
 fn expect_output(arguments: Str, exit_code: u8, lines: Str) {
@@ -245,4 +246,48 @@ test "a wrong command line exits with 2" with scenarios {
     result = run_command(arguments)
     expect result.exit_code == 2 and result.stdout == "" and result.stderr != ""
   })
+}
+
+// Standard output on a disk that has room for some lines, and loses all that come after them.
+shared type SmallDisk { room: Int, lost: Int = 0 }
+
+fn SmallDisk.add_lines(edit self, count: Size) {
+  kept = min(count, @room)
+  @room -= kept
+  @lost += count - kept
+}
+
+SmallDisk is Console {
+  fn print(edit self, _text: Str) { @add_lines(1) }
+  fn line(edit self, _text: LogLine) { @add_lines(1) }
+}
+
+SmallDisk is Stdout {
+  fn write(edit self, data: [u8]) { @add_lines(data.count(byte => byte == '\n')) }
+
+  fn flush(self) -> Stdout.flush {
+    if @lost > 0 { :failed(:full) } else { :done }
+  }
+
+  fn write_unbuffered(edit self, data: [u8], _more_ms: Int) -> Stdout.write_unbuffered {
+    @write(data)
+    if @lost > 0 { :failed(:full) } else { :done }
+  }
+}
+
+type Command = totient | sum | count
+type Twos = Int where 0 <= it <= 30
+type Room = Int where 0 <= it <= 2000
+
+test "a run fails just if it lost output, and doesn't go on for long after that" (
+  command: Command,
+  twos: Twos,
+  multiple: u8,
+  room: Room,
+) with Console, Stdout = SmallDisk { room }, Env = FakeEnv.new(), Log = FakeLog.new() {
+  Env.arguments = [command.name, "{Int(multiple) << twos}"]
+  Env.trusts_arguments = true
+  code = main()
+  expect (code == 101) == (Console.lost > 0) and Log.lines.is_empty() == (Console.lost == 0)
+  expect Console.lost <= 1010  // A thousand answers, and the lines that come before them.
 }
