@@ -62,6 +62,7 @@ $ out/preimage totient 4 | grep '^[0-9]' | cut -d' ' -f1
 | 1 | There is no solution. |
 | 2 | The command line is wrong. |
 | 3 | A branch is unresolved, and the last lines say which. What's printed is right, but answers may be missing. |
+| 101 | Output was lost, as on a full disk, or one of the checks below failed. Standard error says which. |
 
 A branch is unresolved if a factor of the target can't be split, if a large prime can't be proved
 prime, or if the target has too many divisors. No answer rests on a prime that's merely probable.
@@ -110,6 +111,7 @@ is proved, but that they never fail is only tested.
 - The lines of a reason for no solution, which are compared with the definitions for small targets.
 - Reading the command line, the exit code for each verdict, and how factors, patterns and the
   example are written out.
+- That a run stops, and says so, within a thousand answers of losing any output.
 - That a run ends, and how long it takes.
 
 Small targets are compared with a scan, and large ones with a plain search and with published counts.

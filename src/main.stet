@@ -1,9 +1,11 @@
 // The command line of preimage, which runs divisor functions backward.
 import big { Nat }
 import cli
+import io
 import system
 import ./factoring { Effort }
 import ./report { Budget }
+import ./verdicts { Verdict }
 
 // Finds every integer with a given totient, divisor sum or divisor count.
 data Options {
@@ -36,11 +38,20 @@ fn main() -> u8 {
     max_divisors: options.max_divisors,
   }
 
-  verdict = match options.question {
+  verdict = answer(options.question, target, budget) catch e {
+    return io.report(101, "preimage: output was lost: {e}")
+  }
+
+  verdict.exit_code
+}
+
+fn answer(question: Question, target: Nat, budget: Budget) -> Verdict {
+  verdict = match question {
     :totient(_) => report.invert(:totient, target, budget)
     :sum(_) => report.invert(:sum, target, budget)
     :count(_) => report.invert_count(target, budget)
   }
 
-  verdict.exit_code
+  report.flush()  // A verdict is about all that was printed, so none of that may have been lost.
+  verdict
 }

@@ -275,17 +275,17 @@ SmallDisk is Stdout {
   }
 }
 
-type Command = totient | sum | count
 type Twos = Int where 0 <= it <= 30
 type Room = Int where 0 <= it <= 2000
 
 test "a run fails just if it lost output, and doesn't go on for long after that" (
-  command: Command,
   twos: Twos,
   multiple: u8,
   room: Room,
 ) with Console, Stdout = SmallDisk { room }, Env = FakeEnv.new(), Log = FakeLog.new() {
-  Env.arguments = [command.name, "{Int(multiple) << twos}"]
+  command = each("totient", "sum", "count")
+  scale = each(1, 3_628_800)  // The multiples of 10! have long lists.
+  Env.arguments = [command, "{(Int(multiple) << twos) * scale}"]
   Env.trusts_arguments = true
   code = main()
   expect (code == 101) == (Console.lost > 0) and Log.lines.is_empty() == (Console.lost == 0)

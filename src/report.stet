@@ -22,6 +22,9 @@ import ./verdicts { Extent, Gap, Verdict }
 
 pub data Budget { limit: Size?, effort: Effort, max_divisors: Size }
 
+// A list can be all but endless, so it's flushed this often, to find out if it's being lost.
+const answers_per_flush = 1000
+
 pub fn invert(function: Function, target: Nat, budget: Budget) -> Verdict {
   // Every answer gives exactly the target, and comes with its factorization into primes.
   claim before print_solution(number, powers) {
@@ -34,18 +37,19 @@ pub fn invert(function: Function, target: Nat, budget: Budget) -> Verdict {
   }
 
   // Nothing is missing from a list that's called complete.
-  claim if result is :complete {
+  claim if succeeds and result is :complete {
     not decisions_were_right() or printed_every_solution(function, target)
   }
 
   // It says that there's no solution only if there is none.
-  claim if result is :no_solution and decisions_were_right() {
+  claim if succeeds and result is :no_solution and decisions_were_right() {
     function.never_gives(target.value())
   }
 
   // With every branch resolved, there are no more solutions than it says that it found.
   claim every print_total(total) returned _ {
-    result is :unresolved
+    fails
+      or result is :unresolved
       or not decisions_were_right()
       or function.has_at_most(total.value(), target.value())
   }
@@ -60,24 +64,31 @@ pub fn invert(function: Function, target: Nat, budget: Budget) -> Verdict {
   }
 
   // A final verdict has a reason that needs no search, or a search with every branch resolved.
-  claim if result.is_final() {
+  claim if succeeds and result.is_final() {
     reasons.at_a_glance returned some(_)
       or (any factor_target returned factors { is_fully_factored(factors) }
         and any candidates.find returned found { found.unproved.is_empty() })
   }
 
   claim before print_solutions(limit: limit) { limit == budget.limit }
-  claim if result is :complete { print_solutions returned :all_found }
-  claim (result is :unresolved)
-    == (has_gap_in_divisors()
-      or any candidates.find returned found { not found.unproved.is_empty() })
+  claim if succeeds and result is :complete { print_solutions returned :all_found }
+  claim if succeeds {
+    (result is :unresolved)
+      == (has_gap_in_divisors()
+        or any candidates.find returned found { not found.unproved.is_empty() })
+  }
 
   // The limit is blamed only if it left something out.
   claim before conclude(_, extent) {
     (extent is :stopped_at_limit) == (print_solutions returned :stopped_at_limit)
   }
 
-  claim conclude.calls.size == 1 and last conclude returned verdict and verdict == result
+  // It ends with a verdict, unless its output was lost.
+  claim if succeeds {
+    conclude.calls.size == 1 and last conclude returned verdict and verdict == result
+  } else {
+    flush failed _ and conclude never called
+  }
 
   if reasons.at_a_glance(function, target) is some(reason) {
     return rule_out(function.noun, target, reason)
@@ -131,20 +142,20 @@ pub fn invert_count(target: Nat, budget: Budget) -> Verdict {
   }
 
   // Nothing is missing from a list that's called complete.
-  claim if result is :complete and target != one {
+  claim if succeeds and result is :complete and target != one {
     not decisions_were_right() or (printed_every_pattern(target) and covered_every_number(target))
   }
 
-  claim if result is :complete and target != one {
+  claim if succeeds and result is :complete and target != one {
     any factor_target returned factors { is_fully_factored(factors) }
       and print_patterns returned :all_found
   }
 
-  claim (result is :no_solution) == (target.value() == 0)
-  claim if result is :complete and target == one { Console.print("1 = 1") called }
+  claim (succeeds and result is :no_solution) == (target.value() == 0)
+  claim if succeeds and result is :complete and target == one { Console.print("1 = 1") called }
   claim before print_patterns(limit: limit) { limit == budget.limit }
-  claim if budget.limit == 0 { result is not :complete }
-  claim (result is :unresolved) == has_gap_in_divisors()
+  claim if budget.limit == 0 { succeeds and result is not :complete }
+  claim if succeeds { (result is :unresolved) == has_gap_in_divisors() }
 
   // The limit is blamed only if it left something out.
   claim before conclude(_, extent) {
@@ -152,7 +163,12 @@ pub fn invert_count(target: Nat, budget: Budget) -> Verdict {
       == ((budget.limit == 0 and target.value() > 0) or print_patterns returned :stopped_at_limit)
   }
 
-  claim conclude.calls.size == 1 and last conclude returned verdict and verdict == result
+  // It ends with a verdict, unless its output was lost.
+  claim if succeeds {
+    conclude.calls.size == 1 and last conclude returned verdict and verdict == result
+  } else {
+    flush failed _ and conclude never called
+  }
 
   noun = "divisor count"
   if target.is_zero() { return rule_out(noun, target, reasons.for_zero(noun)) }
@@ -240,7 +256,8 @@ fn print_solutions(
     every print_solution(earlier, _) returned _ { earlier.value() < number.value() }
   }
 
-  claim if result is :all_found
+  claim if succeeds
+      and result is :all_found
       and are_prime
       and function.has_at_most(total.value(), target.value()) {
     printed_every_solution(function, target)
@@ -248,12 +265,12 @@ fn print_solutions(
 
   // It stops early only at the limit, and only if there's more.
   claim before print_solution(_, _) { limit is not some(most) or print_solution.calls.size < most }
-  claim result is not :nothing_found
-  claim if result is :all_found {
+  claim if succeeds { result is not :nothing_found } else { flush failed _ }
+  claim if succeeds and result is :all_found {
     last Search.next returned none and print_solution.calls.size == total.value()
   }
 
-  claim if result is :stopped_at_limit {
+  claim if succeeds and result is :stopped_at_limit {
     limit is some(most)
       and print_solution.calls.size == most
       and (most == 0 or last Search.next returned some(_))
@@ -274,6 +291,7 @@ fn print_solutions(
     number = checker.accept(powers) else panic("the search proposed a wrong answer")
     print_solution(number, powers)
     shown += 1
+    if shown % answers_per_flush == 0 { flush() }
   }
 
   if nat(shown) != total { panic("the search and the count disagree") }
@@ -330,15 +348,15 @@ fn print_patterns(target: Nat, divisors: Divisors, limit: Size?) -> Extent {
     every print_pattern(earlier) returned _ { earlier.parts() < pattern.parts() }
   }
 
-  claim if result is :all_found and is_exact { printed_every_pattern(target) }
-  claim if result is :all_found and is_exact { covered_every_number(target) }
+  claim if succeeds and result is :all_found and is_exact { printed_every_pattern(target) }
+  claim if succeeds and result is :all_found and is_exact { covered_every_number(target) }
 
   // It stops early only at the limit, and only if there's more.
   claim before print_pattern(_) { limit is not some(most) or print_pattern.calls.size < most }
-  claim print_pattern.calls.size + 1 == Patterns.next.calls.size
-  claim result is not :nothing_found
-  claim if result is :all_found { last Patterns.next returned none }
-  claim if result is :stopped_at_limit {
+  claim if succeeds { print_pattern.calls.size + 1 == Patterns.next.calls.size }
+  claim if succeeds { result is not :nothing_found } else { flush failed _ }
+  claim if succeeds and result is :all_found { last Patterns.next returned none }
+  claim if succeeds and result is :stopped_at_limit {
     limit is some(most) and print_pattern.calls.size == most and last Patterns.next returned some(_)
   }
 
@@ -357,6 +375,7 @@ fn print_patterns(target: Nat, divisors: Divisors, limit: Size?) -> Extent {
     if not checker.accept(pattern) { panic("the search proposed a wrong pattern") }
     print_pattern(pattern)
     shown += 1
+    if shown % answers_per_flush == 0 { flush() }
   }
 
   prove every n: Whole {
@@ -382,4 +401,11 @@ fn conclude(gaps: [Gap], extent: Extent) -> Verdict {
 
   for line in verdicts.closing_lines(gaps, extent) { Console.print(line) }
   verdicts.judge(gaps, extent)
+}
+
+// Fails if anything that was printed has been lost, as on a full disk.
+pub fn flush() {
+  claim succeeds == last Stdout.flush returned :done
+
+  if Stdout.flush() is :failed(reason) { fail io.Error { path: "standard output", reason } }
 }
