@@ -159,9 +159,9 @@ fn step_from(divisors: Divisors, left: Position, ceiling: Nat) -> Step {
   claim result.left == left
   claim if divisors.is_divisor_at(left) { result.has_live_parts(ceiling.value(), divisors) }
 
+  // Few are kept, and there's a step for each part, so `retain` would hold on to far too much room.
   floor = divisors.largest_base(left)
-  var parts = divisors.dividing(left)
-  parts.retain(part => {
+  var parts = divisors.dividing(left).filter(part => {
     not is_less(divisors.values[part], floor) and not is_less(ceiling, divisors.values[part])
   })
 
