@@ -134,6 +134,16 @@ test "a target with too many divisors isn't said to have no solution" with scena
     """)
 }
 
+test "the divisors aren't counted exactly while a factor is unsplit" with scenarios {
+  // The target is 2 * 274177 * 67280421310721, so it has 8.
+  expect_output("totient 36893488147419103234 --effort 0 --max-divisors 3", 3, """
+    Numbers whose totient is 36893488147419103234 = 2 * 18446744073709551617
+    Answers may be missing, because not every branch was resolved:
+      The target's factor 18446744073709551617 is composite, but wasn't split. A higher --effort may help.
+      The target has at least 4 divisors, which is more than --max-divisors.
+    """)
+}
+
 test "a divisor count has patterns and a smallest example" with scenarios {
   expect_output("count 12", 0, """
     Numbers whose divisor count is 12 = 2^2 * 3
