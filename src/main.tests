@@ -1,6 +1,8 @@
 // These tests run the real main on a simulated machine.
 import system { FakeEnv, FakeLog }
 import server/scenarios { CommandResult, run_command }
+import ./model
+import ./numbers { nat }
 
 fn expect_output(arguments: Str, exit_code: u8, lines: Str) {
   scenarios.run(main, autostart: false, () => {
@@ -142,6 +144,41 @@ test "the divisors aren't counted exactly while a factor is unsplit" with scenar
       The target's factor 18446744073709551617 is composite, but wasn't split. A higher --effort may help.
       The target has at least 4 divisors, which is more than --max-divisors.
     """)
+}
+
+type Exponent = Int where 0 <= it <= 2
+
+// With no effort, a product of these can't be split, and the last can't be proved prime.
+const large_primes: List<Text> = ["4294967311", "67280421310721", "1000000000000000000000000000057"]
+
+test "what's said of an unresolved target is true" (
+  small: u8,
+  exponents: [Exponent; 3],
+  max_divisors: u8,
+) with scenarios {
+  var target = nat(2 * Int(small) + 2), divisor_count = model.divisors(2 * Int(small) + 2).size
+  for at, prime in large_primes {
+    target = target.mul(model.parse(prime).pow(exponents[at]))
+    divisor_count *= exponents[at] + 1
+  }
+
+  command = each("totient", "sum", "count")
+  scenarios.run(main, autostart: false, () => {
+    result = run_command("{command} {target} -n 1 --effort 0 --max-divisors {max_divisors}")
+    for line in result.stdout.lines() {
+      match line.words().list()[..] {
+        ["The", "target", "has", "at", "least", n, ..] =>
+          expect n.to_int() is some(least) and max_divisors < least <= divisor_count
+        ["The", "target", "has", n, ..] =>
+          expect n.to_int() == divisor_count and max_divisors < divisor_count
+        ["The", "target's", "factor", n, "is", kind, ..] => {
+          expect numbers.divides(model.parse(n), target)
+          expect kind == if large_primes.has(n) { "probably" } else { "composite," }
+        }
+        else => {}
+      }
+    }
+  })
 }
 
 test "a divisor count has patterns and a smallest example" with scenarios {
