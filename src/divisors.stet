@@ -55,9 +55,14 @@ pub spec fn Divisors.is_divisor_at(self, position: Int) -> Bool {
   @is_exact() and is_divisor(d, @product()) and position == @position_of(d)
 }
 
-// Returns how many divisors there would be, without listing them.
+// Returns how many divisors would be listed. The product has more if a base is composite.
 pub fn count(factors: [Power]) -> Nat {
   claim result.value() == position_count(factors)
+  claim if is_factorization(factors) {
+    result.value() == theory.divisor_count(product_value(factors))
+  } by {
+    positions_count_divisors(factors)
+  }
 
   var total = one
   for factor in factors { total = total.mul(nat(factor.exponent + 1)) }

@@ -220,12 +220,16 @@ fn list_divisors(factors: [Factor], budget: Budget, edit gaps: List<Gap>) -> Div
   claim (result is none) == (divisor_count.value() > budget.max_divisors)
   claim if result is some(listed) { listed.factors == factors.map(factor => factor.power) }
   claim gaps
-    == if result is none { old gaps + [:too_many_divisors(divisor_count)] } else { old gaps }
+    == if result is none {
+      old gaps + [:too_many_divisors(divisor_count, is_fully_factored(factors))]
+    } else {
+      old gaps
+    }
 
   powers = factors.map(factor => factor.power)
   count = divisors.count(powers)
   if is_less(nat(budget.max_divisors), count) {
-    gaps.push(:too_many_divisors(count))
+    gaps.push(:too_many_divisors(count, factors.all(factor => factor.primality is :prime)))
     return none
   }
 

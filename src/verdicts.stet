@@ -7,7 +7,7 @@ pub type Gap =
   | unsplit_factor(Nat)
   | unproved_factor(Nat)
   | unproved_candidate(Nat)
-  | too_many_divisors(Nat)
+  | too_many_divisors(count: Nat, is_exact: Bool)  // A factor that's in doubt may hide more.
 
 // How far a list was printed.
 pub type Extent = nothing_found | all_found | stopped_at_limit
@@ -79,6 +79,9 @@ fn gap_text(gap: Gap) -> Text {
     :unsplit_factor(n) => "The target's factor {n} is composite, but wasn't split. {advice}"
     :unproved_factor(n) => "The target's factor {n} is probably prime, but wasn't proved. {advice}"
     :unproved_candidate(n) => "The candidate {n} is probably prime, but wasn't proved. {advice}"
-    :too_many_divisors(n) => "The target has {n} divisors, which is more than --max-divisors."
+    :too_many_divisors(count, is_exact) => {
+      qualifier = if is_exact { "" } else { "at least " }
+      "The target has {qualifier}{count} divisors, which is more than --max-divisors."
+    }
   }
 }

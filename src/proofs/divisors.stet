@@ -20,6 +20,18 @@ proof fn exponent_in_product(factors: [Power], at: Int) {
   }
 }
 
+proof fn positions_count_divisors(factors: [Power]) {
+  require is_factorization(factors)
+  claim position_count(factors) == theory.divisor_count(product_value(factors))
+
+  if factors.last() is some(last) {
+    rest = factors[..factors.size - 1]
+    positions_count_divisors(rest)
+    numbers.primes_of_product(last.base.value(), rest)
+    theory.divisors_with_new_prime(last.base.value(), last.exponent, product_value(rest))
+  }
+}
+
 proof fn digit_fits(factors: [Power], at: Int, d: Int) {
   require is_factorization(factors), 0 <= at < factors.size, is_divisor(d, product_value(factors))
   claim exponent_of(factors[at].base.value(), d) <= factors[at].exponent
