@@ -83,3 +83,11 @@ test "a Lucas term agrees with repeated multiplication" (base: u8, d: u16, expon
   for _ in 0..exponent { (x, y) = ((x * base + y * d) % n, (y * base + x) % n) }
   expect lucas_term(nat(base), nat(d), nat(exponent), nat(n)) == nat(y)
 }
+
+fn product_of_primes_below(limit: Size) -> Nat {
+  numbers.product(primes.primes_below(limit).map(prime => Power { base: nat(prime), exponent: 1 }))
+}
+
+test "a prime is proved though every number up to 1,000 is a square modulo it" {
+  expect decide(plus_one(product_of_primes_below(1000).shl(111)), no_effort) == :prime
+}
