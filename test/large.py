@@ -2,6 +2,7 @@
 # Compares the built program, $PROGRAM, with a plain recursive search, on targets that no scan could
 # reach. The reference shares no method with the program: it tests primes by Euler's criterion, finds
 # roots by bisection, and collects whole sets.
+import itertools
 import math
 import os
 import random
@@ -21,8 +22,9 @@ def is_prime(n):
         return n > 1 and all(n % d for d in range(2, math.isqrt(n) + 1))
     # Half of all bases give -1 for a prime, and none does for a composite that always gives 1 or -1.
     roots = set()
-    for base in range(2, 200):
-        roots.add(pow(base, (n - 1) // 2, n))
+    bases = random.Random(n)
+    for _ in range(200):
+        roots.add(pow(bases.randrange(2, n - 1), (n - 1) // 2, n))
         if not roots <= {1, n - 1}:
             return False
     return n - 1 in roots
@@ -94,3 +96,11 @@ assert (code, lines[1], lines[-1]) == (0, "Found 32 solutions.", "The list is co
 # There's a pattern for each partition of 50.
 code, lines = run("count", 2**50)
 assert (code, sum(line.startswith("p1") for line in lines)) == (0, 204226)
+
+# A prime whose neighbor has only small factors is proved with no effort, whichever those are.
+for bound in [10, 100, 400, 1024]:
+    for side in [1, -1]:
+        step = math.prod(p for p in range(bound) if is_prime(p)) << random.randint(10, 100)
+        prime = next(n for n in itertools.count(step + side, step) if is_prime(n))
+        code, lines = run("count", prime, "--effort", 0)
+        assert (code, lines[-2:]) == (0, [f"p1^{prime - 1}", "The list is complete."]), (bound, side)
