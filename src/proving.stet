@@ -16,8 +16,10 @@ type Side = below | above
 // n, up to a common factor. If n is prime, these groups have n - 1 and n + 1 members.
 type Group = residues | quadratic(d: Nat)
 
-// At least about half of all bases work for a prime, so this many failures are very unlikely.
-const max_base = 1000
+// At least about half of all bases work for a prime, so this many failures are very unlikely. But
+// small ones won't do: if n - 1 is a multiple of 8 and of each small prime, they're all squares.
+const first_base = 1 << 32
+const last_base = first_base + 1000
 
 // The one thing that the claims about answers take on trust: each time that `decide` has called a
 // number prime, or not prime, it was right.
@@ -116,7 +118,8 @@ fn check_factor(n: Nat, group: Group, order: Nat, prime: Nat) -> Primality {
   }
 
   part = numbers.divide(order, prime).quotient
-  for base in 2..=max_base {
+  for base in first_base..=last_base {
+    if numbers.divides(n, nat(base)) { continue }  // A multiple of `n` isn't among the residues.
     if not group.gap(nat(base), order, n).is_zero() { return :not_prime }
     common = group.gap(nat(base), part, n).gcd(n)
     if common == one { return :prime }
@@ -133,10 +136,8 @@ fn find_nonsquare(n: Nat) -> Nat? {
   claim if result is some(d) { is_nonsquare(d.value(), n.value()) }
 
   last = minus_one(n)
-  for small in 1..=max_base {
-    // If n + 1 has many small factors, every small number is a square, but -1 usually isn't.
-    candidate = if small == 1 { last } else { nat(small) }
-    if numbers.pow_mod(candidate, last.shr(1), n) == last { return candidate }
+  for base in first_base..=last_base {
+    if numbers.pow_mod(nat(base), last.shr(1), n) == last { return nat(base) }
   }
 
   none
