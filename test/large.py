@@ -7,6 +7,7 @@ import math
 import os
 import random
 import subprocess
+from collections import Counter
 from functools import cache
 
 
@@ -30,6 +31,10 @@ def is_prime(n):
     return n - 1 in roots
 
 
+def product(factors):
+    return math.prod(p**e for p, e in factors.items())
+
+
 def at_power(function, p, e):
     return p**e - p ** (e - 1) if function == "totient" else sum(p**i for i in range(e + 1))
 
@@ -44,11 +49,15 @@ def powers_with_value(function, value):
             yield low, e
 
 
-def reference(function, factors):
+def contributing_powers(function, factors):
     divisors = [1]
     for p, e in factors.items():
         divisors = [d * p**i for d in divisors for i in range(e + 1)]
-    powers = sorted((p, e, d) for d in divisors for p, e in powers_with_value(function, d))
+    return sorted((p, e, d) for d in divisors for p, e in powers_with_value(function, d))
+
+
+def reference(function, factors):
+    powers = contributing_powers(function, factors)
 
     @cache
     def making(left, below):
@@ -61,11 +70,20 @@ def reference(function, factors):
                 found += [(n * p**e, f"{text} * {term}") for n, text in making(left // d, p)]
         return found
 
-    return [f"{n} = {text[3:] or 1}" for n, text in sorted(making(max(divisors), math.inf))]
+    return [f"{n} = {text[3:] or 1}" for n, text in sorted(making(product(factors), math.inf))]
+
+
+def reference_count(function, factors):
+    ways = Counter({product(factors): 1})  # By what's left to make.
+    for _, powers in itertools.groupby(contributing_powers(function, factors), lambda power: power[0]):
+        earlier = list(ways.items())
+        for _, _, d in powers:
+            ways.update({left // d: count for left, count in earlier if left % d == 0})
+    return ways[1]
 
 
 def compare(function, factors):
-    target = math.prod(p**e for p, e in factors.items())
+    target = product(factors)
     expected = reference(function, factors)
     code, lines = run(function, target)
     assert [line for line in lines if line[0].isdigit()] == expected, (function, target)
@@ -82,6 +100,13 @@ for function in ["totient", "sum"]:
     for _ in range(25):
         primes = random.sample([3, 5, 7, 13, 31, 1031, 65537, 1000003, 2**31 - 1], 3)
         compare(function, {2: random.randint(1, 5)} | {p: random.randint(1, 2) for p in primes})
+
+# The program checks its total only against a list that it finishes, and these are far too long.
+for function in ["totient", "sum"]:
+    for factors in [{2: 40, 3: 20}, {2: 30, 3: 8, 5: 4}, {2: 28, 3: 6, 7: 2, 1031: 1, 65537: 1}]:
+        total = reference_count(function, factors)
+        code, lines = run(function, product(factors), "--limit", 1)
+        assert total > 100_000 and (code, lines[1]) == (0, f"Found {total} solutions."), (function, factors)
 
 # A long list comes out whole and in order. Its length is from OEIS A055506.
 code, lines = run("totient", math.factorial(14))
