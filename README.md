@@ -68,8 +68,13 @@ A branch is unresolved if a factor of the target can't be split, if a large prim
 prime, or if the target has too many divisors. No answer rests on a prime that's merely probable.
 
 The first answers for a target below 2^64 take a few seconds at most, as do those for 10^100. Time
-grows with the target's divisors, so 25! takes about 80 s. A list of solutions also takes memory
-as it goes: the 16 million whose totient is 16! take 45 s and 1 GB.
+grows with the target's divisors, so 25! takes about 80 s. Three other things can be costly:
+- A list of solutions takes memory as it goes. The 16 million whose totient is 16! take 45 s and
+  1 GB, and the first 4 million for 20! take 1.4 GB. So give a longer list a `--limit`.
+- `--effort` is for each number, and not for the run. A target with an unresolved factor and many
+  divisors can have a thousand hard candidates, at about a second each. `--effort 0` is quick.
+- A target of thousands of digits can take minutes whatever the effort, as `sum` of 2^10000 and
+  `count` of 10000! do.
 
 ## How it's checked
 
@@ -94,7 +99,8 @@ prime by Miller-Rabin alone, and that the factors for a theorem multiply to an F
   factor or a candidate was left in doubt, or the divisors were needed and were too many. Each
   verdict gets its own closing words.
 - `--limit N` lists at most N answers, and is blamed only if N is 0 or the search had another.
-- The factors that are found for a target multiply to it.
+- The factors that are found for a target multiply to it. If they're all prime, the number of
+  divisors that's compared with `--max-divisors` is right.
 
 **Checked on every run.** The program stops if one of these checks fails. What each one guarantees
 is proved, but that they never fail is only tested.
@@ -108,10 +114,13 @@ is proved, but that they never fail is only tested.
 
 **Only tested**
 - That the number of solutions isn't too high when `--limit` cuts the list.
-- The lines of a reason for no solution, which are compared with the definitions for small targets.
-- Reading the command line, the exit code for each verdict, and how factors, patterns and the
-  example are written out.
+- That branches get resolved. The claims would allow leaving any number in doubt.
+- The lines of a reason for no solution, which are compared with the definitions for small targets,
+  and the lines that say which branches are unresolved.
+- Reading the command line, the exit code for each verdict, and how the total, factors, patterns
+  and the example are written out.
+- That no other line of the output looks like an answer.
 - That a run stops, and says so, within a thousand answers of losing any output.
-- That a run ends, and how long it takes.
+- That a run ends, and how much time and memory it takes.
 
 Small targets are compared with a scan, and large ones with a plain search and with published counts.
