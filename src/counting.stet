@@ -49,11 +49,7 @@ pub fn count(divisors: Divisors, found: [Candidate]) -> Nat {
       }
     }
 
-    spec start = ways
     add_gains(edit ways, gains)
-    proof if is_exact {
-      counts_one_more_group(start, ways, gains, divisors, groups, done)
-    }
   }
 
   ways[divisors.whole()]

@@ -92,7 +92,6 @@ pub proof fn value_splits(function: Function, p: Int, n: Int) {
   theory.splits_at_prime(p, n)
   with_new_prime(function, p, e, m)
   value_is_positive(function, m)
-  value_at_power_is_positive(function, p, e)
 }
 
 // A list that's as long as the count has no room for a missing solution.

@@ -128,15 +128,7 @@ fn Patterns.backtrack(edit self) {
 
     spec steps = @steps
     var step = @steps.pop() else return
-    if step.parts.size == 1 {
-      prove every parts: Wholes {
-        if is_held_back(parts.values, steps, @divisors) {
-          is_held_back(parts.values, @steps, @divisors)
-        }
-      }
-
-      continue
-    }
+    if step.parts.size == 1 { continue }
 
     step.parts.pop()
     @steps.push(step)

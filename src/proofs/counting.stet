@@ -104,20 +104,6 @@ proof fn counts_one_more_power(
   }
 }
 
-proof fn counts_one_more_group(
-  start: [Nat],
-  ways: [Nat],
-  gains: [Gain],
-  divisors: Divisors,
-  groups: [[Candidate]],
-  done: Int,
-) {
-  require 0 <= done < groups.size, counts_all(start, gains, divisors, groups[..done], groups[done])
-  require divisors.is_exact(), start.size == ways.size == divisors.values.size
-  require every at in 0..ways.size { ways[at].value() == start[at].value() + gain_at(gains, at) }
-  claim counts_all(ways, [], divisors, groups[..done + 1], [])
-}
-
 proof fn rest_is_visited(divisors: Divisors, share: Position, d: Int) {
   spec part = divisors.value_at(share)
 

@@ -52,10 +52,13 @@ pub proof fn prime_divides_a_factor(p: Int, a: Int, b: Int) {
   if a == 1 or is_divisor(p, a) or is_divisor(p, b) or not is_divisor(p, a * b) { return }
 
   if a > p {
+    // a * b and a % p * b differ by a multiple of p.
     adding_a_multiple(p, p * (a / p * b), a % p * b)
     prime_divides_a_factor(p, a % p, b)
   } else {
     divisors_of_prime(a, p)
+
+    // p * b and p % a * b differ by a multiple of a * b.
     adding_a_multiple(p, a * b * (p / a), p % a * b)
     prime_divides_a_factor(p, p % a, b)
   }

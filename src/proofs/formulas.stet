@@ -133,8 +133,6 @@ proof fn sharing_with_product(k: Int, p: Int, n: Int) {
   if not shares_no_factor(k, p * n) {
     q = shared_prime(k, p * n)
     prime_divides_a_factor(q, p, n)
-  } else {
-    divides_product(p, n)
   }
 }
 

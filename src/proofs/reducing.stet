@@ -221,7 +221,6 @@ proof fn first_primes_are_no_larger(n: Int, last: Int, primes: [Int]) {
   divisors_with_new_prime(last, e, m)
   if parts.size > primes.size { return }
   prime = primes[parts.size - 1]
-  prove prime <= last
   larger_base(prime, last, e)
   scaling(big.power(prime, e), number_for(primes, parts_in_order(m, last - 1)), m)
 }
