@@ -1,34 +1,28 @@
 # Notes
 
 ## Open questions about the spec
-- The spec says that the totient "counts smaller numbers sharing no factor". Read to the letter,
-  that gives 1 a totient of 0. The program follows the usual convention, in which it's 1.
-- "The smallest example" could be one for the whole answer, or one for each pattern. The program
-  gives one for the whole answer.
-- The spec doesn't say when to give up on a branch. The program takes a target of any size, and
-  gives up only on a number that it can't factor or prove prime, or on a target with too many
-  divisors to hold. The user can raise both thresholds.
-- Should `--effort` be a budget for the whole run? It's for each number, so the totient
-  20! * (2^89 - 1) * (2^107 - 1) spends about a second on each of 1,019 candidates, much of it on
-  the same unsplit factor, and is unresolved anyway. One budget would end in seconds, but would
-  find fewer of the answers.
-- Should a list of hundreds of millions of solutions be possible? Keeping it in order takes memory
-  as it goes, and nothing stops that, so the totient 20! with no `--limit` runs out of it. The
-  program could refuse such a list without a `--limit`, or use a slower search in fixed memory.
+- Should `count` with a range give up on a target that it can't factor, or that has more divisors
+  than `--max-divisors`? Its search needs neither the factors nor a list of the divisors, so it
+  could answer. The owner said that giving up stays as it is, so the run is unresolved.
 
 ## Rules that must always hold
-1. Every answer gives exactly the target.
+1. Every answer gives exactly the target, and lies in the range if there is one.
 2. Every answer appears once, in increasing order.
 3. A list is called complete only when every branch has been resolved, and then no answer is
-   missing from it.
-4. I'm told that there's no solution only when there is none, and the reason given is true.
+   missing from it. With a range, that's no answer in the range.
+4. I'm told that there's no solution, or none in the range, only when there is none, and the reason
+   given is true.
 5. The factorization beside an answer multiplies out to it, and its factors really are primes.
-6. When there are infinitely many answers, I get each exponent pattern once, and no answer is
-   smaller than the one that's called the smallest.
+6. When there are infinitely many answers and no range, I get each exponent pattern once, and no
+   answer is smaller than the one that's called the smallest.
+7. Unless a branch is unresolved, `--limit` gives the very smallest solutions in the range, and
+   `--last` the very largest.
 
 ## Other rules
-- A target is written in decimal digits alone. 0 is a question with no solution, and a negative
-  number is a wrong command line.
+- A target or a bound is written in decimal digits alone. A target of 0 is a question with no
+  solution, a bound may be 0, and a negative number is a wrong command line.
+- The totient of 1 is 1.
+- There's one smallest example for the whole answer, and not one for each pattern.
 - Only solutions and the smallest example begin with a digit, and only patterns begin with `p1`.
 - A pattern has its largest exponent first, and patterns come in dictionary order of their exponents.
 - A smallest example of more than 10,000 digits, such as 2^1000000006, is shown only as a product.
@@ -36,7 +30,12 @@
 - While a factor of the target is in doubt, it's said to have "at least" so many divisors.
 - Lost output gives exit code 101, whatever the verdict. A closed pipe, as after `| head`, ends the
   run quietly with 141.
-- A `--limit` that leaves nothing out doesn't stop a list from being called complete.
-- `count` with `--limit 0` lists no divisors, so `--max-divisors` doesn't apply to it. A factor
-  that's in doubt still leaves it unresolved.
+- A `--limit` or `--last` that leaves nothing out doesn't stop a list from being called complete.
+- `count` with `--limit 0` and no range lists no divisors, so `--max-divisors` doesn't apply to it.
+  A factor that's in doubt still leaves it unresolved.
+- A range with no solution in it is called empty under `--limit 0` too, and never gets "Found 0".
+- An unresolved run that lists a whole range still says how many it found there, unless that's none.
+- For `count` with a range, a number whose largest prime can't be proved isn't printed or counted,
+  and leaves the run unresolved. It still takes a place under `--limit` or `--last`, so that the run
+  ends where few primes can be proved. So does the one after them, which shows that there are more.
 - `--effort` counts steps and not time, so a command prints the same on every machine.
