@@ -5,7 +5,7 @@ part proofs/candidates
 import big { Nat }
 import ./divisors { Divisors, Position }
 import ./factoring { Means }
-import ./functions { Function }
+import ./functions { Finite, Function }
 import ./numbers { Power, is_less, nat }
 import ./primes
 import ./proving
@@ -80,7 +80,7 @@ pub spec fn has_prime_bases(candidates: [Candidate]) -> Bool {
   every candidate in candidates { is_prime(candidate.power.base.value()) }
 }
 
-pub fn find(function: Function, divisors: Divisors, means: Means) -> Candidates {
+pub fn find(function: Finite, divisors: Divisors, means: Means) -> Candidates {
   // No prime power that could contribute is left out, unless a number is set aside as unproved.
   claim if divisors.is_exact() and result.unproved.is_empty() and proving.decisions_were_right() {
     has_every_power(result.proved, function, divisors.product())
@@ -124,7 +124,7 @@ pub fn find(function: Function, divisors: Divisors, means: Means) -> Candidates 
 }
 
 // Returns increasing numbers, among which is the prime of every candidate.
-fn possible_bases(function: Function, divisors: Divisors) -> List<Nat> {
+fn possible_bases(function: Finite, divisors: Divisors) -> List<Nat> {
   claim every power: PrimePower {
     if divisors.is_exact() and power.could_contribute(function, divisors.product()) {
       power.has_base_among(result)
@@ -138,6 +138,7 @@ fn possible_bases(function: Function, divisors: Divisors) -> List<Nat> {
     // Trying each small prime saves taking roots of every high degree.
     :sum => primes.small_primes.map(prime => nat(prime))
       + divisors.values.flat_map(divisor => large_bases_with_sum(divisor))
+    :count => panic("the divisor count isn't finite")
   }
 
   prove every power: PrimePower {

@@ -1,4 +1,5 @@
 import ./model
+import ./fixtures
 
 fn candidates_for(function: Function, target: Nat) -> List<Text> {
   means = Means { effort: 1 }
@@ -8,7 +9,7 @@ fn candidates_for(function: Function, target: Nat) -> List<Text> {
 }
 
 test "the candidates are the prime powers whose value divides the target" {
-  function = each(Function.all)
+  function = each(fixtures.finite_functions)
   var values = List<(Text, Int)>()
   for prime in List.filled_by(400, n => n).filter(n => model.is_prime(n)) {
     var exponent = 1
@@ -27,7 +28,7 @@ test "the candidates are the prime powers whose value divides the target" {
 }
 
 test "the powers of primes on both sides of the small ones' limit are found" {
-  function = each(Function.all)
+  function = each(fixtures.finite_functions)
   power = Power { base: nat(each(2, 1021, 1031, 65_537)), exponent: each(1..=7) }
   expect candidates_for(function, function.at_power(power)).has(power.text())
 }

@@ -1,14 +1,14 @@
 import ./fixtures
-import ./functions { Function }
+import ./functions { Finite }
 import ./numbers { nat }
 
-fn count_for(function: Function, target: Int) -> Nat {
+fn count_for(function: Finite, target: Int) -> Nat {
   divisors = fixtures.divisors_of(target)
   count(divisors, fixtures.candidates_of(function, divisors))
 }
 
 test "the count matches a scan" {
-  function = each(Function.all)
+  function = each(fixtures.finite_functions)
   scanned = fixtures.scan(function)
   for target in 1..=fixtures.max_scanned_target {
     expect count_for(function, target) == nat(scanned.get(target)?.size else 0)

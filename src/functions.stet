@@ -1,13 +1,17 @@
-// The totient and the divisor sum, run forward on a factored number.
+// The totient, the divisor sum and the divisor count, run forward on a factored number.
 import big { Nat }
 import ./numbers { Power, minus_one, one }
 import ./theory { Whole, Wholes }
 
-// The divisor count isn't here. It ignores which primes are used, so patterns.stet inverts it.
 pub table Function | noun: Str {
   totient          | "totient"
   sum              | "divisor sum"
+  count            | "divisor count"
 }
+
+// A function for which only finitely many prime powers could contribute to a target. The divisor
+// count ignores which primes are used, so any of them could.
+pub type Finite = Function where it is not :count
 
 // The function's value by its definition, with no factoring.
 pub spec fn Function.value_of(self, n: Int) -> Int {
@@ -15,6 +19,7 @@ pub spec fn Function.value_of(self, n: Int) -> Int {
   match self {
     :totient => theory.totient(n)
     :sum => theory.divisor_sum(n)
+    :count => theory.divisor_count(n)
   }
 }
 
@@ -43,10 +48,11 @@ pub spec fn Function.value_at_power(self, p: Int, e: Int) -> Int {
   match self {
     :totient => big.power(p, e) - big.power(p, e - 1)  // All but the multiples of p.
     :sum => theory.sum_of_powers(p, e)
+    :count => e + 1
   }
 }
 
-// Both functions are multiplicative, so this is their value if the bases are different primes.
+// The functions are multiplicative, so this is their value if the bases are different primes.
 pub spec fn Function.value_at(self, powers: [Power]) -> Int {
   last = powers.last() else return 1
   @value_at(powers[..powers.size - 1]) * @value_at_power(last.base.value(), last.exponent)
@@ -136,6 +142,7 @@ pub fn Function.at_power(self, power: Power) -> Nat {
       next_power = power.base.pow(power.exponent + 1)
       numbers.divide(minus_one(next_power), minus_one(power.base)).quotient
     }
+    :count => numbers.nat(power.exponent + 1)
   }
 }
 

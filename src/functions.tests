@@ -7,5 +7,6 @@ test "the formulas agree with the definitions" {
     powers = factoring.proved(factoring.factor(nat(n), Means { effort: 0 }))
     expect Function.totient.at(powers) == nat(model.totient(n))
     expect Function.sum.at(powers) == nat(model.divisors(n).sum())
+    expect Function.count.at(powers) == nat(model.divisors(n).size)
   }
 }

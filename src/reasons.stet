@@ -15,7 +15,8 @@ pub fn at_a_glance(function: Function, target: Nat) -> Text? {
 
   prove every n: Whole {
     if function.is_solution(n.value, target.value()) {
-      target.value() > 0 and (function is :sum or target.value() == 1 or target.value() % 2 == 0)
+      target.value() > 0
+        and (function is not :totient or target.value() == 1 or target.value() % 2 == 0)
     }
   } by {
     theory.totient_is_even_past_two(n.value)

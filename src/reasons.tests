@@ -24,7 +24,7 @@ fn prime_powers(function: Function) -> List<Supplier> {
 }
 
 test "each line of a reason is true by the definitions" {
-  function = each(Function.all)
+  function = each(fixtures.finite_functions)
   noun = function.noun
   scanned = fixtures.scan(function)
   powers = prime_powers(function)

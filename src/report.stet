@@ -10,7 +10,7 @@ import ./checker { Checker, PatternChecker }
 import ./counting
 import ./divisors { Divisors }
 import ./factoring { Effort, Factor, Means }
-import ./functions { Function }
+import ./functions { Finite, Function }
 import ./numbers { Power, is_less, nat, one, product_text }
 import ./patterns { Pattern, Patterns }
 import ./proving { decisions_were_right }
@@ -25,7 +25,7 @@ pub data Budget { limit: Size?, effort: Effort, max_divisors: Size }
 // A list can be all but endless, so it's flushed this often, to find out if it's being lost.
 const answers_per_flush = 1000
 
-pub fn invert(function: Function, target: Nat, budget: Budget) -> Verdict {
+pub fn invert(function: Finite, target: Nat, budget: Budget) -> Verdict {
   // Every answer gives exactly the target, and comes with its factorization into primes.
   claim before print_solution(number, powers) {
     if decisions_were_right() { is_right_answer(function, target, number, powers) }
@@ -170,7 +170,7 @@ pub fn invert_count(target: Nat, budget: Budget) -> Verdict {
     flush failed _ and conclude never called
   }
 
-  noun = "divisor count"
+  noun = Function.count.noun
   if target.is_zero() { return rule_out(noun, target, reasons.for_zero(noun)) }
 
   factors = factor_target(noun, target, budget.effort)

@@ -1,9 +1,9 @@
 import ./counting
 import ./fixtures
-import ./functions { Function }
+import ./functions { Finite }
 import ./numbers { nat }
 
-fn solutions(function: Function, target: Int) -> List<Nat> {
+fn solutions(function: Finite, target: Int) -> List<Nat> {
   divisors = fixtures.divisors_of(target)
   candidates = fixtures.candidates_of(function, divisors)
   var search = Search(divisors, candidates), found = List<Nat>()
@@ -13,7 +13,7 @@ fn solutions(function: Function, target: Int) -> List<Nat> {
 }
 
 test "the solutions are those that a scan finds, in the same order" {
-  function = each(Function.all)
+  function = each(fixtures.finite_functions)
   scanned = fixtures.scan(function)
   for target in 1..=fixtures.max_scanned_target {
     expected = scanned.get(target).map(found => found.map(n => nat(n))) else []
@@ -23,10 +23,7 @@ test "the solutions are those that a scan finds, in the same order" {
 
 type Sample = Int where 1 <= it <= 100_000_000
 
-test "a number is among the increasing solutions for its own value" (
-  n: Sample,
-  function: Function,
-) {
+test "a number is among the increasing solutions for its own value" (n: Sample, function: Finite) {
   value = function.at(fixtures.divisors_of(n).factors).to_u64() else panic("it's small")
   found = solutions(function, Int(value))
   expect found.has(nat(n))
