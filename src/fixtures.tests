@@ -5,6 +5,7 @@ import ./factoring { Means }
 import ./functions { Finite }
 import ./model
 import ./numbers { nat }
+import ./shortlist { Shortlist }
 
 pub const max_scanned_target = 1500
 pub const finite_functions: List<Finite> = [:totient, :sum]
@@ -24,5 +25,16 @@ pub fn scan(function: Finite) -> Map<Int, List<Int>> {
     :totient => model.by_totient(7 * max_scanned_target)
     :sum => model.by_divisor_total(max_scanned_target, d => d)
     :count => panic("the divisor count isn't finite")
+  }
+}
+
+// Checks a shortlist that was filled by a search. `solutions` are all those in the range, in order.
+pub fn expect_nearest(take shortlist: Shortlist, room: Size, solutions: [Int]) {
+  nearest = if shortlist.end is :smallest { copy solutions } else { solutions.reversed() }
+  finds = shortlist.into_stack().reversed()
+  expect finds.size >= min(room, solutions.size)
+  expect finds.map(find => find.number) == nearest.first_items(finds.size).map(n => nat(n))
+  for find in finds {
+    expect numbers.product(find.powers) == find.number and find.doubt is none
   }
 }
