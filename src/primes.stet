@@ -67,6 +67,20 @@ pub fn first_primes(count: Size) -> List<Int> {
   }
 }
 
+// Lists more primes whenever it's asked for one that's past those it has.
+pub type Sieve { limit: Size, primes: List<Int> }
+
+pub fn Sieve.new() -> Sieve { Sieve { limit: small_prime_limit, primes: small_primes } }
+
+// Returns the least prime that's at least `floor`.
+pub fn Sieve.first_from(edit self, floor: Int) -> Int {
+  loop {
+    if @primes.get(@primes.partition_point(prime => prime < floor)) is some(prime) { return prime }
+    @limit *= 2
+    @primes = primes_below(@limit)
+  }
+}
+
 // Returns an exponent past which the power of any prime that isn't small is above `n`.
 pub fn max_large_exponent(n: Nat) -> Size { n.bit_length() / small_prime_bits }
 

@@ -33,3 +33,12 @@ test "one witness passes just the primes and its strong pseudoprimes" {
     expect passes_miller_rabin(nat(odd), nat(2)) == (model.is_prime(odd) or pseudoprimes.has(odd))
   }
 }
+
+test "a sieve gives the next prime, as it grows and afterward" {
+  var sieve = Sieve()
+  for floor in [0, 2, 3, 4, 1021, 1022, 31_398, 24, 65_537] {
+    var expected = floor
+    while not model.is_prime(expected) { expected += 1 }
+    expect sieve.first_from(floor) == expected
+  }
+}
