@@ -41,7 +41,7 @@ pub fn Listing.new(
 // A find still has a doubt only if the effort wasn't enough to settle it.
 pub fn Listing.next(edit self) -> Find? {
   loop {
-    while @batch.is_empty() { @refill(try @rest) }
+    while @batch.is_empty() { @refill(copy try @rest) }
 
     find = @batch.pop() else panic("the batch isn't empty")
     base = find.doubt else return find

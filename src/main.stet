@@ -4,11 +4,14 @@ import cli
 import io
 import system
 import ./factoring { Effort }
+import ./ranges { Range }
 import ./report { Budget }
 import ./verdicts { Verdict }
 
 // Finds every integer with a given totient, divisor sum or divisor count.
 data Options {
+  from: Text?,                     // print only the solutions that are at least A
+  to: Text?,                       // print only the solutions that are at most B
   limit: Size?,                    // print only the first N solutions or patterns
   effort: Effort = 10,             // how hard to try each number above 2^64, in about 0.1 s
   max_divisors: Size = 2_000_000,  // give up on a target with more divisors than this
@@ -17,20 +20,17 @@ data Options {
 
 type Question =
   | totient(target: Text)  // the numbers n that share no factor with exactly TARGET of 1..n
-  | sum(target: Text)      // the numbers whose divisors add up to TARGET
-  | count(target: Text)    // the patterns of the numbers that have TARGET divisors
+  | sum(target: Text)  // the numbers whose divisors add up to TARGET
+  | count(target: Text)  // the numbers that have TARGET divisors, as patterns unless there's a --to
 
-Options is cli.Cli { limit as "-n --limit N", question as "COMMAND" }
+Options is cli.Cli {
+  from as "--from A", to as "--to B", limit as "-n --limit N", question as "COMMAND"
+}
 
 fn main() -> u8 {
   options = cli.read<Options>("preimage") catch e { return cli.report(e) }
-  digits = match options.question {
-    :totient(text) | :sum(text) | :count(text) => text
-  }
-
-  target = Nat.parse_decimal(digits, system.no_limit) else return cli.report(
-    cli.invalid("preimage", "TARGET must be a whole number, in digits alone")
-  )
+  target = read_target(options.question) catch e { return cli.report(e) }
+  range = read_range(options) catch e { return cli.report(e) }
 
   budget = Budget {
     limit: options.limit,
@@ -38,17 +38,45 @@ fn main() -> u8 {
     max_divisors: options.max_divisors,
   }
 
-  verdict = answer(options.question, target, budget) catch e {
+  verdict = answer(options.question, target, range, budget) catch e {
     return io.report(101, "preimage: output was lost: {e}")
   }
 
   verdict.exit_code
 }
 
-fn answer(question: Question, target: Nat, budget: Budget) -> Verdict {
+fn read_target(question: Question) -> Nat {
+  digits = match question {
+    :totient(text) | :sum(text) | :count(text) => text
+  }
+
+  Nat.parse_decimal(digits, system.no_limit)
+    else fail cli.invalid("preimage", "TARGET must be a whole number, in digits alone")
+}
+
+fn read_range(options: Options) -> Range {
+  range = Range { from: read_bound(options.from), to: read_bound(options.to) }
+  if range.from is some(low) and range.ends_below(low) {
+    fail cli.invalid("preimage", "--from is above --to")
+  }
+
+  if options.question is :count(_) and range.to is none and range.from is not none {
+    fail cli.invalid("preimage", "count needs --to with --from")
+  }
+
+  range
+}
+
+fn read_bound(text: Text?) -> Nat? {
+  Nat.parse_decimal(try text, system.no_limit)
+    else fail cli.invalid("preimage", "a bound must be a whole number, in digits alone")
+}
+
+fn answer(question: Question, target: Nat, range: Range, budget: Budget) -> Verdict {
   verdict = match question {
-    :totient(_) => report.invert(:totient, target, budget)
-    :sum(_) => report.invert(:sum, target, budget)
+    :totient(_) => report.invert(:totient, target, range, budget)
+    :sum(_) => report.invert(:sum, target, range, budget)
+    :count(_) if range.is_bounded() => report.invert_count_in(range, target, budget)
     :count(_) => report.invert_count(target, budget)
   }
 

@@ -287,6 +287,143 @@ test "a target with exactly --max-divisors divisors is answered" with scenarios 
   })
 }
 
+test "a range keeps the solutions between its bounds" with scenarios {
+  expect_output("totient 24 --from 39 --to 72", 0, """
+    Numbers whose totient is 24 = 2^3 * 3
+    Only those from 39 to 72.
+    39 = 3 * 13
+    45 = 3^2 * 5
+    52 = 2^2 * 13
+    56 = 2^3 * 7
+    70 = 2 * 5 * 7
+    72 = 2^3 * 3^2
+    Found 6 solutions in the range.
+    The list is complete.
+    """)
+}
+
+test "a divisor count with a range has numbers in place of patterns" with scenarios {
+  expect_output("count 12 --to 100", 0, """
+    Numbers whose divisor count is 12 = 2^2 * 3
+    Only those up to 100.
+    60 = 2^2 * 3 * 5
+    72 = 2^3 * 3^2
+    84 = 2^2 * 3 * 7
+    90 = 2 * 3^2 * 5
+    96 = 2^5 * 3
+    Found 5 solutions in the range.
+    The list is complete.
+    """)
+}
+
+test "--limit takes the first solutions in the range" with scenarios {
+  expect_output("sum 72 --from 47 --limit 2", 0, """
+    Numbers whose divisor sum is 72 = 2^3 * 3^2
+    Only those from 47 up.
+    51 = 3 * 17
+    55 = 5 * 11
+    The list stops here because of --limit.
+    """)
+}
+
+test "--limit 0 counts the solutions in the range" with scenarios {
+  expect_output("count 6 --from 100 --to 1000 --limit 0", 0, """
+    Numbers whose divisor count is 6 = 2 * 3
+    Only those from 100 to 1000.
+    Found 94 solutions in the range.
+    The list stops here because of --limit.
+    """)
+}
+
+test "a range can be empty, though the target has solutions" with scenarios {
+  expect_output("sum 24 --from 16 --to 22{each("", " -n 0", " -n 1")}", 1, """
+    Numbers whose divisor sum is 24 = 2^3 * 3
+    Only those from 16 to 22.
+    There is no solution in the range.
+    """)
+}
+
+test "a target with no solution at all keeps its reason under a range" with scenarios {
+  question = each("totient 0", "totient 3", "totient 14", "sum 21", "count 0")
+  scenarios.run(main, autostart: false, () => {
+    (heading, rest) = run_command(question).stdout.cut('\n')
+    stdout = "{heading}\nOnly those up to 50.\n{rest else ""}"
+    expect run_command("{question} --to 50") == CommandResult { exit_code: 1, stdout }
+  })
+}
+
+const huge: Text = "9".repeat(6000)
+
+test "a divisor count's bound may be of any size" with scenarios {
+  expect_output("count 4 --from 007 --to {huge} -n 1", 0, """
+    Numbers whose divisor count is 4 = 2^2
+    Only those from 7 to {huge}.
+    8 = 2^3
+    The list stops here because of --limit.
+    """)
+}
+
+test "a bound may be far above every solution" with scenarios {
+  expect_output("totient 4 --from {huge}", 1, """
+    Numbers whose totient is 4 = 2^2
+    Only those from {huge} up.
+    There is no solution in the range.
+    """)
+}
+
+test "an unresolved run calls no range complete or empty" with scenarios {
+  (bound, middle) = each(
+    ("--to 9", "Only those up to 9."),
+    ("--to 9 -n 0", "Only those up to 9."),
+    (
+      "--from 9",
+      "Only those from 9 up.\n73786976294838206464 = 2^66\nFound 1 solution in the range.",
+    ),
+  )
+  expect_output("sum 147573952589676412927 --effort 0 {bound}", 3, """
+    Numbers whose divisor sum is 147573952589676412927
+    {middle}
+    Answers may be missing, because not every branch was resolved:
+      The target's factor 147573952589676412927 is composite, but wasn't split. A higher --effort may help.
+    """)
+}
+
+test "a divisor count with a range gives up on a target with too many divisors" with scenarios {
+  expect_output("count 12 --to 100 --max-divisors 5", 3, """
+    Numbers whose divisor count is 12 = 2^2 * 3
+    Only those up to 100.
+    Answers may be missing, because not every branch was resolved:
+      The target has 6 divisors, which is more than --max-divisors.
+    """)
+}
+
+test "a number isn't printed or counted while its prime is unproved" with scenarios {
+  prime = "1000000000000000000000000000057"
+  expect_output("count 2 --from {prime} --to {prime} --effort 0{each("", " -n 0")}", 3, """
+    Numbers whose divisor count is 2
+    Only those from {prime} to {prime}.
+    Answers may be missing, because not every branch was resolved:
+      The candidate {prime} is probably prime, but wasn't proved. A higher --effort may help.
+    """)
+}
+
+test "a wrong range exits with 2" with scenarios {
+  arguments = each(
+    "sum 6 --from 8 --to 7",
+    "sum 0 --from 8 --to 7",
+    "sum 6 --from -1",
+    "sum 6 --to 1e9",
+    "sum 6 --to +9",
+    "sum 6 --to=",
+    "count 12 --from 100 --limit 3",
+    "count 1 --from 0",
+  )
+  scenarios.run(main, autostart: false, () => {
+    result = run_command(arguments)
+    expect result.exit_code == 2 and result.stdout == "" and result.stderr != ""
+  })
+}
+
 test "a wrong command line exits with 2" with scenarios {
   arguments = each("", "sum", "sum -4", "sum 1e9", "sum 6 7", "product 6", "sum 6 -n -1")
   scenarios.run(main, autostart: false, () => {

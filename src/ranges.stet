@@ -18,6 +18,8 @@ pub fn Range.has(self, n: Nat) -> Bool {
   not @starts_above(n) and not @ends_below(n)
 }
 
+pub fn Range.is_bounded(self) -> Bool { @from is not none or @to is not none }
+
 pub fn Range.starts_above(self, n: Nat) -> Bool { @from is some(low) and is_less(n, low) }
 
 pub fn Range.ends_below(self, n: Nat) -> Bool { @to is some(high) and is_less(high, n) }
@@ -25,8 +27,8 @@ pub fn Range.ends_below(self, n: Nat) -> Bool { @to is some(high) and is_less(hi
 // Returns the part that's no farther from `end` than `edge`, which is in the range.
 pub fn Range.as_far_as(self, edge: Nat, end: End) -> Range {
   match end {
-    :smallest => Range { from: @from, to: edge }
-    :largest => Range { from: edge, to: @to }
+    :smallest => Range { from: copy @from, to: edge }
+    :largest => Range { from: edge, to: copy @to }
   }
 }
 

@@ -1,21 +1,26 @@
 // Answers one question from start to end, and prints the answer as it goes.
 //
 // Only solutions begin with a digit, and only patterns with p1, so that a script can pick them out.
-part report_terms
+part report_ranges, report_terms
 
 import big { Nat }
 import io
+import ./assembly { Assembler }
 import ./candidates { Candidate }
 import ./checker { Checker, PatternChecker }
+import ./choices { Choices }
 import ./counting
 import ./divisors { Divisors }
 import ./factoring { Effort, Factor, Means }
 import ./functions { Finite, Function }
+import ./listing { Listing, Source }
 import ./numbers { Power, is_less, nat, one, product_text }
 import ./patterns { Pattern, Patterns }
 import ./proving { decisions_were_right }
+import ./ranges { Range }
 import ./reasons
 import ./search { Search }
+import ./shortlist { Find }
 import ./smallest { Example }
 import ./theory { Whole, Wholes, is_pattern_for }
 import ./verdicts { Extent, Gap, Verdict }
@@ -25,7 +30,7 @@ pub data Budget { limit: Size?, effort: Effort, max_divisors: Size }
 // A list can be all but endless, so it's flushed this often, to find out if it's being lost.
 const answers_per_flush = 1000
 
-pub fn invert(function: Finite, target: Nat, budget: Budget) -> Verdict {
+pub fn invert(function: Finite, target: Nat, range: Range, budget: Budget) -> Verdict {
   // Every answer gives exactly the target, and comes with its factorization into primes.
   claim before print_solution(number, powers) {
     if decisions_were_right() { is_right_answer(function, target, number, powers) }
@@ -91,10 +96,10 @@ pub fn invert(function: Finite, target: Nat, budget: Budget) -> Verdict {
   }
 
   if reasons.at_a_glance(function, target) is some(reason) {
-    return rule_out(function.noun, target, reason)
+    return rule_out(function.noun, target, range, reason)
   }
 
-  factors = factor_target(function.noun, target, budget.effort)
+  factors = factor_target(function.noun, target, range, budget.effort)
   var gaps = verdicts.factoring_gaps(factors)
   divisors = list_divisors(factors, budget, edit gaps) else return conclude(gaps, :nothing_found)
 
@@ -118,6 +123,12 @@ pub fn invert(function: Finite, target: Nat, budget: Budget) -> Verdict {
     }
 
     return conclude(gaps, :nothing_found)
+  }
+
+  if range.is_bounded() {
+    source: Source = :candidates(Choices(divisors, found.proved))
+    extent = print_range(function, target, source, range, budget, edit gaps)
+    return conclude(gaps, extent)
   }
 
   print_total(total)
@@ -171,9 +182,11 @@ pub fn invert_count(target: Nat, budget: Budget) -> Verdict {
   }
 
   noun = Function.count.noun
-  if target.is_zero() { return rule_out(noun, target, reasons.for_zero(noun)) }
+  if target.is_zero() {
+    return rule_out(noun, target, Range {}, reasons.for_zero(noun))
+  }
 
-  factors = factor_target(noun, target, budget.effort)
+  factors = factor_target(noun, target, Range {}, budget.effort)
   var gaps = verdicts.factoring_gaps(factors)
 
   // Any other target is above 1, which is slow to prove without this step.
@@ -196,14 +209,24 @@ pub fn invert_count(target: Nat, budget: Budget) -> Verdict {
 
 fn heading(noun: Str, target: Nat) -> Text { "Numbers whose {noun} is {target}" }
 
-fn rule_out(noun: Str, target: Nat, reason: Str) -> Verdict {
+fn print_bounds(range: Range) {
+  match (range.from, range.to) {
+    (some(low), some(high)) => Console.print("Only those from {low} to {high}.")
+    (some(low), none) => Console.print("Only those from {low} up.")
+    (none, some(high)) => Console.print("Only those up to {high}.")
+    (none, none) => {}
+  }
+}
+
+fn rule_out(noun: Str, target: Nat, range: Range, reason: Str) -> Verdict {
   Console.print(heading(noun, target))
+  print_bounds(range)
   Console.print(reason)
   conclude([], :nothing_found)
 }
 
-// Also prints the heading, which shows the factors.
-fn factor_target(noun: Str, target: Nat, effort: Effort) -> List<Factor> {
+// Also prints the heading, which shows the factors, and the range.
+fn factor_target(noun: Str, target: Nat, range: Range, effort: Effort) -> List<Factor> {
   claim numbers.product_value(result.map(factor => factor.power)) == target.value()
   claim if is_fully_factored(result) and decisions_were_right() {
     numbers.is_factorization(result.map(factor => factor.power))
@@ -212,28 +235,31 @@ fn factor_target(noun: Str, target: Nat, effort: Effort) -> List<Factor> {
   factors = factoring.factor(target, Means { effort })
   factored = product_text(factors.map(factor => factor.power))
   Console.print(heading(noun, target) + if factored == "{target}" { "" } else { " = {factored}" })
+  print_bounds(range)
   factors
 }
 
 fn list_divisors(factors: [Factor], budget: Budget, edit gaps: List<Gap>) -> Divisors? {
-  spec divisor_count = divisors.count(factors.map(factor => factor.power))
-  claim (result is none) == (divisor_count.value() > budget.max_divisors)
   claim if result is some(listed) { listed.factors == factors.map(factor => factor.power) }
+
+  if has_too_many_divisors(factors, budget, edit gaps) { return none }
+  Divisors(factors.map(factor => factor.power))
+}
+
+fn has_too_many_divisors(factors: [Factor], budget: Budget, edit gaps: List<Gap>) -> Bool {
+  spec divisor_count = divisors.count(factors.map(factor => factor.power))
+  claim result == (divisor_count.value() > budget.max_divisors)
   claim gaps
-    == if result is none {
+    == if result {
       old gaps + [:too_many_divisors(divisor_count, is_fully_factored(factors))]
     } else {
       old gaps
     }
 
-  powers = factors.map(factor => factor.power)
-  count = divisors.count(powers)
-  if is_less(nat(budget.max_divisors), count) {
-    gaps.push(:too_many_divisors(count, factors.all(factor => factor.primality is :prime)))
-    return none
-  }
-
-  Divisors(powers)
+  count = divisors.count(factors.map(factor => factor.power))
+  if not is_less(nat(budget.max_divisors), count) { return false }
+  gaps.push(:too_many_divisors(count, factors.all(factor => factor.primality is :prime)))
+  true
 }
 
 fn print_total(total: Nat) {

@@ -8,7 +8,7 @@ spec fn is_fully_factored(factors: [Factor]) -> Bool {
 // Whether a factor of the target was left in doubt, or its divisors were too many to list.
 spec fn has_gap_in_divisors() -> Bool {
   (last factor_target returned factors and not is_fully_factored(factors))
-    or list_divisors returned none
+    or has_too_many_divisors returned true
 }
 
 spec fn is_right_answer(function: Function, target: Nat, number: Nat, powers: [Power]) -> Bool {

@@ -10,26 +10,29 @@ pub type Gap =
   | too_many_divisors(count: Nat, is_exact: Bool)  // A factor that's in doubt may hide more.
 
 // How far a list was printed.
-pub type Extent = nothing_found | all_found | stopped_at_limit
+pub type Extent = nothing_found | none_in_range | all_found | stopped_at_limit
 
 pub table Verdict | exit_code: u8 {
   complete        | 0
   limited         | 0
   no_solution     | 1
+  empty_range     | 1
   unresolved      | 3
 }
 
 // Whether the verdict says that nothing is missing.
-pub spec fn Verdict.is_final(self) -> Bool { self is :complete | :no_solution }
+pub spec fn Verdict.is_final(self) -> Bool { self is :complete | :no_solution | :empty_range }
 
 pub fn judge(gaps: [Gap], extent: Extent) -> Verdict {
   claim (result is :complete) == (gaps.is_empty() and extent is :all_found)
   claim (result is :no_solution) == (gaps.is_empty() and extent is :nothing_found)
+  claim (result is :empty_range) == (gaps.is_empty() and extent is :none_in_range)
   claim (result is :unresolved) == not gaps.is_empty()
 
   if not gaps.is_empty() { return :unresolved }
   match extent {
     :nothing_found => :no_solution
+    :none_in_range => :empty_range
     :all_found => :complete
     :stopped_at_limit => :limited
   }
@@ -54,6 +57,7 @@ pub fn factoring_gaps(factors: [Factor]) -> List<Gap> {
 pub fn closing_lines(gaps: [Gap], extent: Extent) -> List<Text> {
   claim result.has("The list is complete.") == (judge(gaps, extent) is :complete)
   claim result.has("There is no solution.") == (judge(gaps, extent) is :no_solution)
+  claim result.has("There is no solution in the range.") == (judge(gaps, extent) is :empty_range)
   claim result.has("Answers may be missing, because not every branch was resolved:")
     == (judge(gaps, extent) is :unresolved)
   claim result.has("The list stops here because of --limit.") == (extent is :stopped_at_limit)
@@ -64,6 +68,7 @@ pub fn closing_lines(gaps: [Gap], extent: Extent) -> List<Text> {
     :complete => lines.push("The list is complete.")
     :limited => {}
     :no_solution => lines.push("There is no solution.")
+    :empty_range => lines.push("There is no solution in the range.")
     :unresolved => {
       lines.push("Answers may be missing, because not every branch was resolved:")
       for gap in gaps { lines.push("  {gap_text(gap)}") }
