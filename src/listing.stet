@@ -32,7 +32,7 @@ pub fn Listing.new(
   range: Range,
   end: End,
   effort: Effort,
-  wanted: Size?,
+  wanted: Int?,
 ) -> Listing {
   room = if wanted is some(count) and count < max_first_room { count + 1 } else { max_first_room }
   Listing { source, end, effort, room, rest: range }

@@ -13,10 +13,13 @@ data Options {
   from: Text?,                     // print only the solutions that are at least A
   to: Text?,                       // print only the solutions that are at most B
   limit: Size?,                    // print only the first N solutions or patterns
+  last: Count?,                    // print only the N largest solutions
   effort: Effort = 10,             // how hard to try each number above 2^64, in about 0.1 s
   max_divisors: Size = 2_000_000,  // give up on a target with more divisors than this
   question: Question,
-}
+} where limit is none or last is none, "--last can't be used with --limit"
+
+type Count = Int where it >= 1
 
 type Question =
   | totient(target: Text)  // the numbers n that share no factor with exactly TARGET of 1..n
@@ -24,7 +27,11 @@ type Question =
   | count(target: Text)  // the numbers that have TARGET divisors, as patterns unless there's a --to
 
 Options is cli.Cli {
-  from as "--from A", to as "--to B", limit as "-n --limit N", question as "COMMAND"
+  from as "--from A",
+  to as "--to B",
+  limit as "-n --limit N",
+  last as "--last N",
+  question as "COMMAND"
 }
 
 fn main() -> u8 {
@@ -34,6 +41,7 @@ fn main() -> u8 {
 
   budget = Budget {
     limit: options.limit,
+    last: options.last,
     effort: options.effort,
     max_divisors: options.max_divisors,
   }
@@ -60,8 +68,9 @@ fn read_range(options: Options) -> Range {
     fail cli.invalid("preimage", "--from is above --to")
   }
 
-  if options.question is :count(_) and range.to is none and range.from is not none {
-    fail cli.invalid("preimage", "count needs --to with --from")
+  lists_numbers = range.is_bounded() or options.last is not none
+  if options.question is :count(_) and lists_numbers and range.to is none {
+    fail cli.invalid("preimage", "count needs --to with --from or --last")
   }
 
   range

@@ -407,7 +407,107 @@ test "a number isn't printed or counted while its prime is unproved" with scenar
     """)
 }
 
-test "a wrong range exits with 2" with scenarios {
+test "--last gives the largest solutions, after the total" with scenarios {
+  expect_output("sum 72 --last 2", 0, """
+    Numbers whose divisor sum is 72 = 2^3 * 3^2
+    Found 5 solutions.
+    55 = 5 * 11
+    71 = 71
+    Smaller solutions are left out because of --last.
+    """)
+}
+
+test "--last gives the largest solutions in a range" with scenarios {
+  expect_output("count 103680 --to 1000000000000000000 --last 1", 0, """
+    Numbers whose divisor count is 103680 = 2^8 * 3^4 * 5
+    Only those up to 1000000000000000000.
+    994651672331116800 = 2^8 * 3^4 * 5^2 * 7^2 * 11 * 13 * 17 * 19 * 23 * 29 * 31 * 41
+    Smaller solutions are left out because of --last.
+    """)
+}
+
+test "a --last that leaves nothing out changes nothing" with scenarios {
+  question = each("sum 72", "sum 21", "sum 0", "count 12 --to 100", "totient 24 --from 91")
+  last = each(5, 6, Int.max_value())
+  scenarios.run(main, autostart: false, () => {
+    expect run_command("{question} --last {last}") == run_command(question)
+  })
+}
+
+test "an unresolved branch comes after the line about --last" with scenarios {
+  // The target is 24 * (2^67 - 1).
+  expect_output("sum 3541774862152233910248 --effort 0 --last 1", 3, """
+    Numbers whose divisor sum is 3541774862152233910248 = 2^3 * 3 * 147573952589676412927
+    Found 2 solutions.
+    1697100454781278748672 = 2^66 * 23
+    Smaller solutions are left out because of --last.
+    Answers may be missing, because not every branch was resolved:
+      The target's factor 147573952589676412927 is composite, but wasn't split. A higher --effort may help.
+    """)
+}
+
+test "a prime that's unproved takes a place under --last" with scenarios {
+  expect_output("count 2 --to 1000000000000000000000000000057 --last 1 --effort 0", 3, """
+    Numbers whose divisor count is 2
+    Only those up to 1000000000000000000000000000057.
+    Smaller solutions are left out because of --last.
+    Answers may be missing, because not every branch was resolved:
+      The candidate 1000000000000000000000000000057 is probably prime, but wasn't proved. A higher --effort may help.
+      The candidate 999999999999999999999999999989 is probably prime, but wasn't proved. A higher --effort may help.
+    """)
+}
+
+type Target = Int where 1 <= it <= 24
+type Bound = Int where 0 <= it <= 300
+type Few = Int where 0 <= it <= 6
+type Cut = whole | first(Few) | last(Few)
+
+// Returns the exit code, and the lines after the range's with no factorizations, from a plain list.
+fn modeled_ending(solutions: [Int], cut: Cut) -> (u8, List<Text>) {
+  if solutions.is_empty() { return (1, ["There is no solution in the range."]) }
+
+  lines = solutions.map(n => "{n}")
+  found = "Found {lines.size} solution{if lines.size == 1 { "" } else { "s" }} in the range."
+  stop = "The list stops here because of --limit."
+  match cut {
+    :first(0) => (0, [found, stop])
+    :first(n) if n < lines.size => (0, lines.first_items(n) + [stop])
+    :last(n) if n < lines.size =>
+      (0, lines.last_items(n) + ["Smaller solutions are left out because of --last."])
+    else => (0, lines + [found, "The list is complete."])
+  }
+}
+
+test "any range and cut give what a scan does" (multiple: Target, bounds: [Bound; 2], cut: Cut)
+    with scenarios {
+  (command, target, scanned) = match each(0..3) {
+    0 => ("totient", 4 * multiple, model.by_totient(700))
+    1 => ("sum", 12 * multiple, model.by_divisor_total(700, d => d))
+    else => ("count", multiple, model.by_divisor_total(700, _ => 1))
+  }
+
+  (from, to) = (min(bounds[0], bounds[1]), max(bounds[0], bounds[1]))
+  option = match cut {
+    :whole => ""
+    :first(n) => "--limit {n}"
+    :last(n) => "--last {n}"
+  }
+
+  scenarios.run(main, autostart: false, () => {
+    result = run_command("{command} {target} --from {from} --to {to} {option}")
+    lines = result.stdout.lines().map(line => "{line.cut_text(" = ").0}")
+    if cut is :last(0) {
+      expect result.exit_code == 2 and lines.is_empty()
+    } else if command == "count" or scanned.has(target) {
+      solutions = scanned.get(target).map(all => all.filter(n => from <= n <= to)) else []
+      expect (result.exit_code, copy lines[2..]) == modeled_ending(solutions, cut)
+    } else {
+      expect result.exit_code == 1 and lines.last() == "There is no solution."
+    }
+  })
+}
+
+test "a wrong range or --last exits with 2" with scenarios {
   arguments = each(
     "sum 6 --from 8 --to 7",
     "sum 0 --from 8 --to 7",
@@ -417,6 +517,11 @@ test "a wrong range exits with 2" with scenarios {
     "sum 6 --to=",
     "count 12 --from 100 --limit 3",
     "count 1 --from 0",
+    "count 12 --last 3",
+    "sum 6 --last 0",
+    "sum 6 --last -1",
+    "sum 6 --last 1 --limit 1",
+    "sum 6 --last 1 --limit 0",
   )
   scenarios.run(main, autostart: false, () => {
     result = run_command(arguments)
@@ -474,4 +579,13 @@ test "a run fails just if it lost output, and doesn't go on for long after that"
   code = main()
   expect (code == 101) == (Console.lost > 0) and Log.lines.is_empty() == (Console.lost == 0)
   expect Console.lost <= 1010  // A thousand answers, and the lines that come before them.
+}
+
+test "a range or --last doesn't go on for long after output is lost"
+    with Console, Stdout = SmallDisk { room: 5 }, Env = FakeEnv.new(), Log = FakeLog.new() {
+  arguments =
+    each("count 8 --to 20000", "count 8 --to 20000 --last 3000", "totient 3628800 --from 1")
+  Env.arguments = arguments.words().map(word => "{word}")
+  Env.trusts_arguments = true
+  expect main() == 101 and Console.lost <= 1000
 }

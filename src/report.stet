@@ -17,7 +17,7 @@ import ./listing { Listing, Source }
 import ./numbers { Power, is_less, nat, one, product_text }
 import ./patterns { Pattern, Patterns }
 import ./proving { decisions_were_right }
-import ./ranges { Range }
+import ./ranges { End, Range }
 import ./reasons
 import ./search { Search }
 import ./shortlist { Find }
@@ -25,7 +25,7 @@ import ./smallest { Example }
 import ./theory { Whole, Wholes, is_pattern_for }
 import ./verdicts { Extent, Gap, Verdict }
 
-pub data Budget { limit: Size?, effort: Effort, max_divisors: Size }
+pub data Budget { limit: Size?, last: Int?, effort: Effort, max_divisors: Size }
 
 // A list can be all but endless, so it's flushed this often, to find out if it's being lost.
 const answers_per_flush = 1000
@@ -125,13 +125,13 @@ pub fn invert(function: Finite, target: Nat, range: Range, budget: Budget) -> Ve
     return conclude(gaps, :nothing_found)
   }
 
-  if range.is_bounded() {
+  if not range.is_bounded() { print_total(total) }
+  if range.is_bounded() or (budget.last is some(most) and is_less(nat(most), total)) {
     source: Source = :candidates(Choices(divisors, found.proved))
     extent = print_range(function, target, source, range, budget, edit gaps)
     return conclude(gaps, extent)
   }
 
-  print_total(total)
   extent = print_solutions(function, target, divisors, found.proved, total, budget.limit)
   conclude(gaps, extent)
 }

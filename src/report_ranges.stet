@@ -1,4 +1,4 @@
-// Prints the solutions that lie in a range.
+// Prints the solutions that lie in a range, or the largest of them.
 part of report
 
 // With a top to the range, a divisor count has finitely many solutions, so they can be listed.
@@ -25,10 +25,13 @@ fn print_range(
   edit gaps: List<Gap>,
 ) -> Extent {
   // To count the solutions is to use them all.
-  wanted = if budget.limit == 0 { none } else { budget.limit }
-  var listing = Listing(source, range, :smallest, budget.effort, wanted)
+  wanted = budget.last else if budget.limit == 0 { none } else { budget.limit }
+  end: End = if budget.last is none { :smallest } else { :largest }
+  var listing = Listing(source, range, end, budget.effort, wanted)
   var checker = Checker(function, target)
-  extent = if budget.limit == 0 {
+  extent = if budget.last is some(most) {
+    print_last(edit listing, edit checker, range, most)
+  } else if budget.limit == 0 {
     print_count(edit listing, edit checker, range)
   } else {
     print_first(edit listing, edit checker, range, budget.limit)
@@ -63,6 +66,23 @@ fn print_first(edit listing: Listing, edit checker: Checker, range: Range, limit
   }
 
   end_whole_list(shown)
+}
+
+fn print_last(edit listing: Listing, edit checker: Checker, range: Range, most: Int) -> Extent {
+  var finds = List<Find>()
+  while finds.size <= most and listing.next() is some(find) { finds.push(find) }
+
+  // One more than is wanted shows that some are left out.
+  var shown = 0
+  for at, find in reverse finds {
+    if not is_answer(edit checker, range, find) or at == most { continue }
+
+    print_solution(find.number, find.powers)
+    shown += 1
+    if shown % answers_per_flush == 0 { flush() }
+  }
+
+  if finds.size > most { :only_last } else { end_whole_list(shown) }
 }
 
 // Returns false for a find that's in doubt. Any other has to be right.

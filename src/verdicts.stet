@@ -10,7 +10,7 @@ pub type Gap =
   | too_many_divisors(count: Nat, is_exact: Bool)  // A factor that's in doubt may hide more.
 
 // How far a list was printed.
-pub type Extent = nothing_found | none_in_range | all_found | stopped_at_limit
+pub type Extent = nothing_found | none_in_range | all_found | stopped_at_limit | only_last
 
 pub table Verdict | exit_code: u8 {
   complete        | 0
@@ -34,7 +34,7 @@ pub fn judge(gaps: [Gap], extent: Extent) -> Verdict {
     :nothing_found => :no_solution
     :none_in_range => :empty_range
     :all_found => :complete
-    :stopped_at_limit => :limited
+    :stopped_at_limit | :only_last => :limited
   }
 }
 
@@ -61,9 +61,14 @@ pub fn closing_lines(gaps: [Gap], extent: Extent) -> List<Text> {
   claim result.has("Answers may be missing, because not every branch was resolved:")
     == (judge(gaps, extent) is :unresolved)
   claim result.has("The list stops here because of --limit.") == (extent is :stopped_at_limit)
+  claim result.has("Smaller solutions are left out because of --last.") == (extent is :only_last)
 
   var lines = List<Text>()
   if extent is :stopped_at_limit { lines.push("The list stops here because of --limit.") }
+  if extent is :only_last {
+    lines.push("Smaller solutions are left out because of --last.")
+  }
+
   match judge(gaps, extent) {
     :complete => lines.push("The list is complete.")
     :limited => {}
