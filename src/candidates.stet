@@ -76,6 +76,18 @@ pub spec fn are_all_for(candidates: [Candidate], function: Function, divisors: D
     and every candidate in candidates { candidate.has_right_share(function, divisors) }
 }
 
+pub spec fn are_in_order(candidates: [Candidate]) -> Bool {
+  every j in 0..candidates.size {
+    candidates[j].number.value() == candidates[j].power.value()
+      and every i in 0..j { candidates[i].rank <= candidates[j].rank }
+      and every other in candidates {
+        if other.power.base.value() < candidates[j].power.base.value() {
+          other.rank < candidates[j].rank
+        }
+      }
+  }
+}
+
 pub spec fn has_prime_bases(candidates: [Candidate]) -> Bool {
   every candidate in candidates { is_prime(candidate.power.base.value()) }
 }
@@ -92,11 +104,20 @@ pub fn find(function: Finite, divisors: Divisors, means: Means) -> Candidates {
   }
 
   claim has_one_base_per_rank(result.proved)
+  claim are_in_order(result.proved)
 
   var found = Candidates { proved: [], unproved: [] }
   bases = possible_bases(function, divisors)
   for rank, base in bases {
     invariant every candidate in found.proved { bases.get(candidate.rank) == candidate.power.base }
+    invariant every candidate in found.proved {
+      candidate.rank < rank and candidate.number.value() == candidate.power.value()
+    }
+
+    invariant every j in 0..found.proved.size {
+      every i in 0..j { found.proved[i].rank <= found.proved[j].rank }
+    }
+
     invariant if proving.decisions_were_right() { has_prime_bases(found.proved) }
     invariant if divisors.is_exact() {
       every candidate in found.proved { candidate.has_right_share(function, divisors) }
@@ -125,6 +146,10 @@ pub fn find(function: Finite, divisors: Divisors, means: Means) -> Candidates {
 
 // Returns increasing numbers, among which is the prime of every candidate.
 fn possible_bases(function: Finite, divisors: Divisors) -> List<Nat> {
+  claim every j in 0..result.size {
+    every i in 0..j { result[i].value() <= result[j].value() }
+  }
+
   claim every power: PrimePower {
     if divisors.is_exact() and power.could_contribute(function, divisors.product()) {
       power.has_base_among(result)
@@ -202,6 +227,7 @@ fn large_bases_with_sum(sum: Nat) -> List<Nat> {
 
 fn powers_of(prime: Nat, rank: Size, function: Function, divisors: Divisors) -> List<Candidate> {
   claim every candidate in result { candidate.power.base == prime and candidate.rank == rank }
+  claim every candidate in result { candidate.number.value() == candidate.power.value() }
   claim if divisors.is_exact() {
     every candidate in result { candidate.has_right_share(function, divisors) }
   }

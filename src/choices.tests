@@ -9,7 +9,7 @@ test "the solutions nearest to each end of a range are those that a scan finds" 
   for target in 1..=fixtures.max_scanned_target {
     divisors = fixtures.divisors_of(target)
     found = fixtures.candidates_of(function, divisors)
-    var choices = Choices(divisors, found)
+    var choices = Choices(function, divisors, found)
     all = scanned.get(target) else continue
     for skipped in 0..all.size {
       // The bounds fall on a solution, and just inside one.

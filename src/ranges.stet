@@ -1,6 +1,7 @@
 // The bounds that a solution has to lie within.
 import big { Nat }
 import ./numbers { is_less, plus_one }
+import ./theory { Whole }
 
 // Both bounds are in the range, and it goes on forever where it has none.
 pub data Range { from: Nat? = none, to: Nat? = none }
@@ -40,7 +41,13 @@ pub fn Range.past(self, edge: Nat, end: End) -> Range {
   }
 }
 
+pub spec fn End.comes_before(self, a: Int, b: Int) -> Bool {
+  if self is :smallest { a < b } else { a > b }
+}
+
 pub fn End.is_nearer(self, a: Nat, b: Nat) -> Bool {
+  claim result == @comes_before(a.value(), b.value())
+
   match self {
     :smallest => is_less(a, b)
     :largest => is_less(b, a)
@@ -49,6 +56,9 @@ pub fn End.is_nearer(self, a: Nat, b: Nat) -> Bool {
 
 // Returns the range of the numbers that are in this one when they're multiplied by `factor`.
 pub fn Range.divided_by(self, factor: Nat) -> Range {
+  require not factor.is_zero()
+  claim every n: Whole { result.holds(n.value) == @holds(factor.value() * n.value) }
+
   Range {
     from: @from.map(low => numbers.divide(numbers.minus_one(low.add(factor)), factor).quotient),
     to: @to.map(high => numbers.divide(high, factor).quotient),

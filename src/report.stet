@@ -127,7 +127,7 @@ pub fn invert(function: Finite, target: Nat, range: Range, budget: Budget) -> Ve
 
   if not range.is_bounded() { print_total(total) }
   if range.is_bounded() or (budget.last is some(most) and is_less(nat(most), total)) {
-    source: Source = :candidates(Choices(divisors, found.proved))
+    source: Source = :candidates(Choices(function, divisors, found.proved))
     extent = print_range(function, target, source, range, budget, edit gaps)
     return conclude(gaps, extent)
   }

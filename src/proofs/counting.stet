@@ -104,7 +104,7 @@ proof fn counts_one_more_power(
   }
 }
 
-proof fn rest_is_visited(divisors: Divisors, share: Position, d: Int) {
+pub proof fn rest_is_visited(divisors: Divisors, share: Position, d: Int) {
   spec part = divisors.value_at(share)
 
   require divisors.is_divisor_at(share), is_divisor(part, d), is_divisor(d, divisors.product())

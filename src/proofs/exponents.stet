@@ -59,3 +59,24 @@ pub proof fn other_exponents_stay(p: Int, m: Int, other: Int, e: Int) {
   splits_multiply(p, m, big.power(other, e))
   prime_divides_power(p, other, e)
 }
+
+pub spec fn first_exponent(n: Int) -> Int {
+  if n > 1 { exponent_of(least_prime(n), n) } else { 0 }
+}
+
+// What's left of n without the power of its least prime.
+pub spec fn later_part(n: Int) -> Int {
+  if n > 1 { without_prime(least_prime(n), n) } else { 1 }
+}
+
+pub proof fn splits_at_least_prime(n: Int) {
+  require n > 1
+  claim first_exponent(n) >= 1 and 0 < later_part(n) < n
+  claim big.power(least_prime(n), first_exponent(n)) * later_part(n) == n
+  claim later_part(n) == 1 or least_prime(later_part(n)) > least_prime(n)
+
+  splits_at_prime(least_prime(n), n)
+  if later_part(n) > 1 {
+    divisor_of_divisor(least_prime(later_part(n)), later_part(n), n)
+  }
+}
