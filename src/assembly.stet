@@ -3,13 +3,17 @@
 // A number is built from its smallest prime up, and each exponent plus one is a part of the count.
 // A branch ends as soon as the least number that it could lead to is above the range. The largest
 // prime is then sought only among the bases that put the number in the range.
+part proofs/assembly
+
 import big { Nat }
 import ./factoring { Means }
+import ./functions
 import ./numbers { Power, is_less, minus_one, nat, one, plus_one }
 import ./primes { Primality, Sieve }
-import ./proving
-import ./ranges { Range }
+import ./proving { decisions_were_right }
+import ./ranges { End, Range }
 import ./shortlist { Find, Shortlist }
+import ./theory { Whole, first_exponent, is_divisor, is_prime, later_part, least_prime }
 
 // Below this, it's quicker to look a base up in the sieve than to test it.
 const sieved_limit = 1 << 24
@@ -23,6 +27,15 @@ pub type Assembler {
   sieve: Sieve,
   bounds: Map<(Nat, Int), Nat>,  // What `lower_bound` has worked out.
 }
+  claim every key, bound in @bounds { is_lower_bound(bound.value(), key.0.value(), key.1) }
+
+pub spec fn Assembler.can_find(self, n: Int) -> Bool {
+  0 < n <= @top.value() and theory.divisor_count(n) == @target.value()
+}
+
+pub spec fn Assembler.is_like(self, other: Assembler) -> Bool {
+  @target == other.target and @top == other.top
+}
 
 pub fn Assembler.new(target: Nat, top: Nat) -> Assembler {
   require not target.is_zero()
@@ -32,6 +45,16 @@ pub fn Assembler.new(target: Nat, top: Nat) -> Assembler {
 
 // Offers the shortlist every solution that's in its range.
 pub fn Assembler.gather(edit self, edit shortlist: Shortlist) {
+  claim @is_like(old self) and shortlist.follows(old shortlist)
+  claim every n: Whole {
+    if decisions_were_right() and @can_find(n.value) { shortlist.settles(n.value) }
+  } by {
+    theory.only_one_has_one_divisor(n.value)
+  }
+
+  claim if decisions_were_right() and (old shortlist).is_sound() { shortlist.is_sound() }
+
+  proof @target.equals_by_value(one)
   var chosen = List<Power>()
   if @target == one {
     shortlist.offer(Find { number: one, powers: chosen })
@@ -50,22 +73,96 @@ fn Assembler.explore(
   left: Nat,
   floor: Int,
 ) {
+  require not product.is_zero(), is_less(one, left), floor > 1
+  spec was_sound = (old shortlist).is_sound() and numbers.has_prime_bases(old chosen)
+  spec top = old @top.value()
+  claim @is_like(old self) and shortlist.follows(old shortlist) and chosen == old chosen
+  claim every n: Whole {
+    if decisions_were_right() and fits(n.value, left.value(), floor) and n.value <= top {
+      shortlist.settles(product.value() * n.value)
+    }
+  }
+
+  claim if decisions_were_right() and was_sound { shortlist.is_sound() }
+
   var parts = @parts_of(left)
   if parts.last() is some(part) and nat(part) == left {
     @finish(edit shortlist, chosen, product, part - 1, floor)
     parts.pop()
   }
 
+  prove every n: Whole {
+    if decisions_were_right() and fits(n.value, left.value(), floor) and n.value <= top {
+      n.value > 1
+        and (shortlist.settles(product.value() * n.value) or parts.has(first_exponent(n.value) + 1))
+    }
+  } by {
+    splits(n.value, left.value(), floor)
+    part_is_small(n.value, top)
+    last = Whole { value: least_prime(n.value) }
+    prove if later_part(n.value) == 1 {
+      shortlist.settles(product.value() * big.power(last.value, first_exponent(n.value)))
+    }
+  }
+
   if parts.is_empty() { return }
 
   var prime = @sieve.first_from(floor)
-  while not shortlist.range.ends_below(product.mul(@lower_bound(left, prime))) {
-    for part in parts {
+  loop {
+    invariant @is_like(old self) and shortlist.follows(old shortlist) and chosen == old chosen
+    invariant is_prime(prime) and if decisions_were_right() and was_sound { shortlist.is_sound() }
+    invariant every n: Whole {
+      if decisions_were_right() and fits(n.value, left.value(), floor) and n.value <= top {
+        shortlist.settles(product.value() * n.value)
+          or (n.value > 1
+            and least_prime(n.value) >= prime
+            and parts.has(first_exponent(n.value) + 1))
+      }
+    }
+
+    bound = @lower_bound(left, prime)
+    prove every n: Whole {
+      if fits(n.value, left.value(), prime) {
+        product.value() * bound.value() <= product.value() * n.value
+      }
+    } by {
+      theory.scaling(product.value(), bound.value(), n.value)
+    }
+
+    if shortlist.range.ends_below(product.mul(bound)) { return }
+    spec start = shortlist
+    for at, part in parts {
+      invariant @is_like(old self) and shortlist.follows(start) and chosen == old chosen
+      invariant if decisions_were_right() and was_sound { shortlist.is_sound() }
+      invariant every n: Whole {
+        if decisions_were_right()
+            and fits(n.value, left.value(), floor)
+            and 1 < n.value <= top
+            and least_prime(n.value) == prime
+            and parts[..at].has(first_exponent(n.value) + 1) {
+          shortlist.settles(product.value() * n.value)
+        }
+      }
+
       power = Power { base: nat(prime), exponent: part - 1 }
       rest = numbers.divide(left, nat(part)).quotient
       chosen.push(power)
       @explore(edit shortlist, edit chosen, product.mul(power.number()), rest, prime + 1)
       chosen.pop()
+      prove every n: Whole {
+        if decisions_were_right()
+            and fits(n.value, left.value(), floor)
+            and 1 < n.value <= top
+            and least_prime(n.value) == prime
+            and first_exponent(n.value) + 1 == part {
+          shortlist.settles(product.value() * n.value)
+        }
+      } by {
+        splits(n.value, left.value(), floor)
+        theory.splits_at_least_prime(n.value)
+        later = Whole { value: later_part(n.value) }
+        prove shortlist.settles(product.value() * power.value() * later.value)
+      }
     }
 
     prime = @sieve.first_from(prime + 1)
@@ -81,10 +178,58 @@ fn Assembler.finish(
   exponent: Size,
   floor: Int,
 ) {
-  var base = first_base(shortlist.range.divided_by(product), shortlist.end, exponent, floor)
+  require not product.is_zero(), exponent > 0, floor > 1
+  spec was_sound = (old shortlist).is_sound() and numbers.has_prime_bases(chosen)
+  claim @is_like(old self) and shortlist.follows(old shortlist)
+  claim every p: Whole {
+    if decisions_were_right() and is_prime(p.value) and p.value >= floor {
+      shortlist.settles(product.value() * big.power(p.value, exponent))
+    }
+  }
+
+  claim if decisions_were_right() and was_sound { shortlist.is_sound() }
+
+  wanted = shortlist.range.divided_by(product)
+  var base = first_base(wanted, shortlist.end, exponent, floor)
+  prove every p: Whole {
+    if p.value >= floor and shortlist.end.comes_before(p.value, base.value()) {
+      not shortlist.range.holds(product.value() * big.power(p.value, exponent))
+    }
+  } by {
+    power = Whole { value: big.power(p.value, exponent) }
+    prove not wanted.holds(power.value)
+  }
+
   while not is_less(base, nat(floor)) {
+    invariant @is_like(old self) and shortlist.follows(old shortlist)
+    invariant if decisions_were_right() and was_sound { shortlist.is_sound() }
+    invariant shortlist.end is :largest or base.value() >= floor
+    invariant shortlist.whole.is_reached_by(
+      product.value() * big.power(base.value(), exponent),
+      shortlist.end,
+    )
+    invariant every p: Whole {
+      if decisions_were_right()
+          and is_prime(p.value)
+          and p.value >= floor
+          and shortlist.end.comes_before(p.value, base.value()) {
+        shortlist.settles(product.value() * big.power(p.value, exponent))
+      }
+    }
+
     power = Power { base, exponent }
     number = product.mul(power.number())
+    prove every p: Whole {
+      if p.value >= 0 {
+        other = product.value() * big.power(p.value, exponent)
+        (p.value < base.value()) == (other < number.value())
+          and (p.value > base.value()) == (other > number.value())
+      }
+    } by {
+      larger_number(product.value(), p.value, base.value(), exponent)
+      larger_number(product.value(), base.value(), p.value, exponent)
+    }
+
     if not shortlist.range.has(number) { return }
 
     primality = @screen(base)
@@ -99,11 +244,29 @@ fn Assembler.finish(
 
 // Returns the base to start at. No base that's nearer to `end` has its power in `wanted`, and is at
 // least `floor` too.
-fn first_base(wanted: Range, end: ranges.End, exponent: Size, floor: Int) -> Nat {
+fn first_base(wanted: Range, end: End, exponent: Size, floor: Int) -> Nat {
+  require exponent > 0, floor > 1
+  claim end is :largest or result.value() >= floor
+  claim wanted.is_reached_by(big.power(result.value(), exponent), end)
+  claim every p: Whole {
+    if p.value >= floor and end.comes_before(p.value, result.value()) {
+      not wanted.holds(big.power(p.value, exponent))
+    }
+  } by {
+    theory.larger_base(floor, p.value, exponent)
+    if end is :smallest {
+      theory.larger_base(p.value, result.value() - 1, exponent)
+    } else {
+      theory.larger_base(result.value() + 1, p.value, exponent)
+    }
+  }
+
   match end {
     :smallest => {
       if wanted.from is some(low) and is_less(nat(floor).pow(exponent), low) {
-        return plus_one(numbers.root(minus_one(low), exponent))
+        base = plus_one(numbers.root(minus_one(low), exponent))
+        proof larger_number(1, floor, base.value(), exponent)
+        return base
       }
 
       nat(floor)
@@ -121,6 +284,8 @@ fn first_base(wanted: Range, end: ranges.End, exponent: Size, floor: Int) -> Nat
 
 // Spends no effort, since most finds are dropped before they're needed.
 fn Assembler.screen(edit self, n: Nat) -> Primality {
+  claim @is_like(old self) and if decisions_were_right() { result.is_true_of(n) }
+
   if n.to_u64() is some(small) and small < sieved_limit {
     return if @sieve.first_from(Int(small)) == Int(small) { :prime } else { :not_prime }
   }
@@ -130,10 +295,28 @@ fn Assembler.screen(edit self, n: Nat) -> Primality {
 
 // Returns the divisors of `left` that are one more than the exponent of a power up to the top.
 fn Assembler.parts_of(self, left: Nat) -> List<Int> {
+  require not left.is_zero()
+  claim every part in 2..=big.bit_size(@top.value()) {
+    if is_divisor(part, left.value()) { result.has(part) }
+  }
+
+  claim every at in 0..result.size {
+    result[at] > 1
+      and is_divisor(result[at], left.value())
+      and (result[at] < left.value() or at == result.size - 1)
+  }
+
   var parts = List<Int>()
   for part in 2..=@top.bit_length() {
+    invariant every done in 2..part {
+      if is_divisor(done, left.value()) { parts.has(done) }
+    }
+
+    invariant every kept in parts { 1 < kept < left.value() and is_divisor(kept, left.value()) }
+
     if not numbers.small_divides(part, left) { continue }
     parts.push(part)
+    proof left.equals_by_value(nat(part))
     if nat(part) == left { break }
   }
 
@@ -142,6 +325,10 @@ fn Assembler.parts_of(self, left: Nat) -> List<Int> {
 
 // No number below the result has `left` divisors and no prime below `floor`.
 fn Assembler.lower_bound(edit self, left: Nat, floor: Int) -> Nat {
+  require not left.is_zero()
+  claim @is_like(old self) and is_lower_bound(result.value(), left.value(), floor)
+
+  proof left.equals_by_value(one)
   if left == one { return one }
 
   key = (left, floor - floor % (1 << max(floor.bit_width() - floor_bits, 0)))
@@ -151,11 +338,36 @@ fn Assembler.lower_bound(edit self, left: Nat, floor: Int) -> Nat {
   prime = @sieve.first_from(key.1)
   var bound = plus_one(@top)
   if is_less(nat(prime).pow(left.bit_length() - 1), bound) {
-    for part in @parts_of(left) {
+    parts = @parts_of(left)
+    for at, part in parts {
+      invariant @is_like(old self) and bound.value() <= @top.value() + 1
+      invariant every n: Whole {
+        if fits(n.value, left.value(), prime) and parts[..at].has(first_exponent(n.value) + 1) {
+          bound.value() <= n.value
+        }
+      }
+
       rest = numbers.divide(left, nat(part)).quotient
-      least = nat(prime).pow(part - 1).mul(@lower_bound(rest, prime + 1))
+      rest_bound = @lower_bound(rest, prime + 1)
+      least = nat(prime).pow(part - 1).mul(rest_bound)
+      prove every n: Whole {
+        if fits(n.value, left.value(), prime) and first_exponent(n.value) + 1 == part {
+          least.value() <= n.value
+        }
+      } by {
+        bound_holds(n.value, left.value(), prime, rest_bound.value())
+      }
+
       if is_less(least, bound) { bound = least }
     }
+  }
+
+  prove every n: Whole {
+    if fits(n.value, left.value(), key.1) { bound.value() <= n.value }
+  } by {
+    splits(n.value, left.value(), prime)
+    count_needs_factors(n.value, left.value(), prime, big.bit_size(left.value()) - 1)
+    if n.value <= @top.value() { part_is_small(n.value, @top.value()) }
   }
 
   @bounds[key] = bound

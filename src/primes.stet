@@ -69,11 +69,16 @@ pub fn first_primes(count: Size) -> List<Int> {
 
 // Lists more primes whenever it's asked for one that's past those it has.
 pub type Sieve { limit: Size, primes: List<Int> }
+  claim theory.are_primes_below(@primes, @limit)
 
-pub fn Sieve.new() -> Sieve { Sieve { limit: small_prime_limit, primes: small_primes } }
+pub fn Sieve.new() -> Sieve {
+  Sieve { limit: small_prime_limit, primes: primes_below(small_prime_limit) }
+}
 
 // Returns the least prime that's at least `floor`.
 pub fn Sieve.first_from(edit self, floor: Int) -> Int {
+  claim result >= floor and is_prime(result) and every n in floor..result { not is_prime(n) }
+
   loop {
     if @primes.get(@primes.partition_point(prime => prime < floor)) is some(prime) { return prime }
     @limit *= 2

@@ -13,6 +13,14 @@ pub spec fn Range.holds(self, n: Int) -> Bool {
   (@from is not some(low) or low.value() <= n) and (@to is not some(high) or n <= high.value())
 }
 
+// Whether someone who comes from `end` has got to the range by n.
+pub spec fn Range.is_reached_by(self, n: Int, end: End) -> Bool {
+  match end {
+    :smallest => @from is not some(low) or low.value() <= n
+    :largest => @to is not some(high) or n <= high.value()
+  }
+}
+
 pub fn Range.has(self, n: Nat) -> Bool {
   claim result == @holds(n.value())
 
@@ -58,6 +66,11 @@ pub fn End.is_nearer(self, a: Nat, b: Nat) -> Bool {
 pub fn Range.divided_by(self, factor: Nat) -> Range {
   require not factor.is_zero()
   claim every n: Whole { result.holds(n.value) == @holds(factor.value() * n.value) }
+  claim every n: Whole {
+    every end: End {
+      result.is_reached_by(n.value, end) == @is_reached_by(factor.value() * n.value, end)
+    }
+  }
 
   Range {
     from: @from.map(low => numbers.divide(numbers.minus_one(low.add(factor)), factor).quotient),

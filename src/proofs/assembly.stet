@@ -1,0 +1,102 @@
+// Why the assembler passes over no number that has the divisor count.
+part of assembly
+
+// Whether n has `count` divisors, and no prime below `floor`.
+spec fn fits(n: Int, count: Int, floor: Int) -> Bool {
+  n > 0 and theory.divisor_count(n) == count and (n == 1 or least_prime(n) >= floor)
+}
+
+spec fn is_lower_bound(bound: Int, count: Int, floor: Int) -> Bool {
+  opaque
+  every n: Whole {
+    if fits(n.value, count, floor) { bound <= n.value }
+  }
+}
+
+// A number is the power of its least prime, times a number that has the rest of the count.
+proof fn splits(n: Int, count: Int, floor: Int) {
+  require fits(n, count, floor), count > 1
+
+  spec part = first_exponent(n) + 1
+  claim n > 1 and part > 1 and is_divisor(part, count)
+  claim big.power(least_prime(n), part - 1) * later_part(n) == n
+  claim fits(later_part(n), count / part, least_prime(n) + 1)
+  claim (later_part(n) == 1) == (part == count)
+
+  theory.values_at_one()
+  theory.splits_at_least_prime(n)
+  functions.value_splits(:count, least_prime(n), n)
+  theory.only_one_has_one_divisor(later_part(n))
+  theory.has_cofactor(part, count)
+}
+
+proof fn part_is_small(n: Int, top: Int) {
+  require 1 < n <= top
+  claim first_exponent(n) < big.bit_size(top)
+
+  theory.splits_at_least_prime(n)
+  theory.larger_base(2, least_prime(n), first_exponent(n))
+  big.bit_size_upper_bound(top)
+  if big.bit_size(top) <= first_exponent(n) {
+    theory.larger_exponent(2, big.bit_size(top), first_exponent(n))
+  }
+}
+
+proof fn doubling_beats_adding(e: Int) {
+  require e >= 0
+  claim e + 1 <= big.power(2, e)
+
+  if e > 0 { doubling_beats_adding(e - 1) }
+}
+
+// It takes at least k prime factors to have 2^k divisors.
+proof fn count_needs_factors(n: Int, count: Int, floor: Int, k: Int) {
+  require fits(n, count, floor), floor > 1, k >= 0, big.power(2, k) <= count
+  decreases n
+  claim big.power(floor, k) <= n
+
+  if k == 0 { return }
+  doubling_beats_adding(k)
+  splits(n, count, floor)
+  theory.splits_at_least_prime(n)
+  (e, rest) = (first_exponent(n), later_part(n))
+  theory.larger_base(floor, least_prime(n), e)
+  theory.scaling(rest, big.power(floor, e), big.power(least_prime(n), e))
+  if k <= e {
+    theory.larger_exponent(floor, k, e)
+    return
+  }
+
+  doubling_beats_adding(e)
+  big.exponents_add(2, e, k - e)
+  big.exponents_add(floor, e, k - e)
+  theory.has_cofactor(e + 1, count)
+  theory.scaling(count / (e + 1), e + 1, big.power(2, e))
+  count_needs_factors(rest, count / (e + 1), floor, k - e)
+  theory.scaling(big.power(floor, e), big.power(floor, k - e), rest)
+}
+
+// Moving a number's first power to a smaller prime, and the rest to their bound, can't raise it.
+proof fn bound_holds(n: Int, count: Int, prime: Int, rest_bound: Int) {
+  require fits(n, count, prime), count > 1, prime > 1, rest_bound >= 0
+  require is_lower_bound(rest_bound, count / (first_exponent(n) + 1), prime + 1)
+  claim big.power(prime, first_exponent(n)) * rest_bound <= n
+
+  splits(n, count, prime)
+  rest = Whole { value: later_part(n) }
+  prove rest_bound <= rest.value
+  theory.larger_base(prime, least_prime(n), first_exponent(n))
+  theory.scaling(big.power(prime, first_exponent(n)), rest_bound, rest.value)
+  theory.scaling(
+    rest.value,
+    big.power(prime, first_exponent(n)),
+    big.power(least_prime(n), first_exponent(n)),
+  )
+}
+
+proof fn larger_number(product: Int, low: Int, high: Int, e: Int) {
+  require product > 0, 0 <= low, 0 <= high, e > 0
+  claim (low < high) == (product * big.power(low, e) < product * big.power(high, e))
+
+  if low < high { theory.larger_base(low, high, e) } else { theory.larger_base(high, low, e) }
+}
