@@ -5,7 +5,7 @@ import io
 import system
 import ./factoring { Effort }
 import ./ranges { Range }
-import ./report { Budget }
+import ./report { Budget, Count }
 import ./verdicts { Verdict }
 
 // Finds every integer with a given totient, divisor sum or divisor count.
@@ -18,8 +18,6 @@ data Options {
   max_divisors: Size = 2_000_000,  // give up on a target with more divisors than this
   question: Question,
 } where limit is none or last is none, "--last can't be used with --limit"
-
-type Count = Int where it >= 1
 
 type Question =
   | totient(target: Text)  // the numbers n that share no factor with exactly TARGET of 1..n

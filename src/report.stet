@@ -1,7 +1,7 @@
 // Answers one question from start to end, and prints the answer as it goes.
 //
 // Only solutions begin with a digit, and only patterns with p1, so that a script can pick them out.
-part report_ranges, report_terms
+part proofs/report, report_ranges, report_terms
 
 import big { Nat }
 import io
@@ -25,15 +25,21 @@ import ./smallest { Example }
 import ./theory { Whole, Wholes, is_pattern_for }
 import ./verdicts { Extent, Gap, Verdict }
 
-pub data Budget { limit: Size?, last: Int?, effort: Effort, max_divisors: Size }
+pub type Count = Int where it >= 1
+
+pub data Budget { limit: Size?, last: Count?, effort: Effort, max_divisors: Size }
+  where limit is none or last is none
 
 // A list can be all but endless, so it's flushed this often, to find out if it's being lost.
 const answers_per_flush = 1000
 
 pub fn invert(function: Finite, target: Nat, range: Range, budget: Budget) -> Verdict {
-  // Every answer gives exactly the target, and comes with its factorization into primes.
+  spec query = Query { function, target, range }
+
+  // Every answer gives exactly the target, lies in the range, and comes with its factorization.
   claim before print_solution(number, powers) {
-    if decisions_were_right() { is_right_answer(function, target, number, powers) }
+    range.holds(number.value())
+      and if decisions_were_right() { is_right_answer(function, target, number, powers) }
   }
 
   // Every answer appears once, in increasing order.
@@ -43,8 +49,15 @@ pub fn invert(function: Finite, target: Nat, range: Range, budget: Budget) -> Ve
 
   // Nothing is missing from a list that's called complete.
   claim if succeeds and result is :complete {
-    not decisions_were_right() or printed_every_solution(function, target)
+    not decisions_were_right() or query.was_printed_whole()
   }
+
+  // What's said of a range is true, and so is what's said under --last.
+  claim if succeeds and decisions_were_right() and (range.is_bounded() or budget.last is not none) {
+    query.bears_out(result, budget)
+  }
+
+  claim if succeeds and result is :empty_range and decisions_were_right() { query.is_empty() }
 
   // It says that there's no solution only if there is none.
   claim if succeeds and result is :no_solution and decisions_were_right() {
@@ -76,7 +89,11 @@ pub fn invert(function: Finite, target: Nat, range: Range, budget: Budget) -> Ve
   }
 
   claim before print_solutions(limit: limit) { limit == budget.limit }
-  claim if succeeds and result is :complete { print_solutions returned :all_found }
+  claim if succeeds { budget.allows(print_solution.calls.size) }
+  claim if succeeds and result is :complete {
+    print_solutions returned :all_found or print_range returned :all_found
+  }
+
   claim if succeeds {
     (result is :unresolved)
       == (has_gap_in_divisors()
@@ -85,7 +102,9 @@ pub fn invert(function: Finite, target: Nat, range: Range, budget: Budget) -> Ve
 
   // The limit is blamed only if it left something out.
   claim before conclude(_, extent) {
-    (extent is :stopped_at_limit) == (print_solutions returned :stopped_at_limit)
+    (extent is :stopped_at_limit)
+        == (print_solutions returned :stopped_at_limit or print_range returned :stopped_at_limit)
+      and budget.could_give(extent)
   }
 
   // It ends with a verdict, unless its output was lost.
@@ -128,7 +147,7 @@ pub fn invert(function: Finite, target: Nat, range: Range, budget: Budget) -> Ve
   if not range.is_bounded() { print_total(total) }
   if range.is_bounded() or (budget.last is some(most) and is_less(nat(most), total)) {
     source: Source = :candidates(Choices(function, divisors, found.proved))
-    extent = print_range(function, target, source, range, budget, edit gaps)
+    extent = print_range(Query { function, target, range }, source, budget, edit gaps)
     return conclude(gaps, extent)
   }
 
@@ -295,7 +314,8 @@ fn print_solutions(
 
   // It stops early only at the limit, and only if there's more.
   claim before print_solution(_, _) { limit is not some(most) or print_solution.calls.size < most }
-  claim if succeeds { result is not :nothing_found } else { flush failed _ }
+  claim limit is not some(most) or print_solution.calls.size <= most
+  claim if succeeds { result is :all_found | :stopped_at_limit } else { flush failed _ }
   claim if succeeds and result is :all_found {
     last Search.next returned none and print_solution.calls.size == total.value()
   }
@@ -311,6 +331,7 @@ fn print_solutions(
   var search = Search(divisors, found), checker = Checker(function, target), shown = 0
   while search.next() is some(powers) {
     invariant checker.accepted.size == shown and print_solution.calls.size == shown
+    invariant limit is not some(most) or shown <= most
     invariant every number in checker.accepted { was_printed(number.value()) }
     invariant every print_solution(number, _) returned _ { checker.accepted.has(number) }
     invariant if are_prime {

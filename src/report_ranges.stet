@@ -1,9 +1,47 @@
 // Prints the solutions that lie in a range, or the largest of them.
 part of report
 
+data Query { function: Function, target: Nat, range: Range }
+
 // With a top to the range, a divisor count has finitely many solutions, so they can be listed.
 pub fn invert_count_in(range: Range, target: Nat, budget: Budget) -> Verdict {
+  spec query = Query { function: :count, target, range }
+
+  // Every answer gives exactly the target, lies in the range, and comes with its factorization.
+  claim before print_solution(number, powers) {
+    range.holds(number.value())
+      and if decisions_were_right() { is_right_answer(:count, target, number, powers) }
+  }
+
+  // Every answer appears once, in increasing order.
+  claim before print_solution(number, _) {
+    every print_solution(earlier, _) returned _ { earlier.value() < number.value() }
+  }
+
+  // What's said of the range is true.
+  claim if succeeds and decisions_were_right() { query.bears_out(result, budget) }
+
+  claim (succeeds and result is :no_solution) == (target.value() == 0)
+  claim if succeeds { budget.allows(print_solution.calls.size) }
+  claim if succeeds {
+    (result is :unresolved) == (has_gap_in_divisors() or met_a_doubt())
+  }
+
+  // The option that's blamed is the one that was given.
+  claim before conclude(_, extent) { budget.could_give(extent) }
+
+  // It ends with a verdict, unless its output was lost.
+  claim if succeeds {
+    conclude.calls.size == 1 and last conclude returned verdict and verdict == result
+  } else {
+    flush failed _ and conclude never called
+  }
+
   noun = Function.count.noun
+  prove every n: Whole { not Function.count.is_solution(n.value, 0) } by {
+    if n.value > 0 { functions.value_is_positive(:count, n.value) }
+  }
+
   if target.is_zero() { return rule_out(noun, target, range, reasons.for_zero(noun)) }
 
   factors = factor_target(noun, target, range, budget.effort)
@@ -12,51 +50,127 @@ pub fn invert_count_in(range: Range, target: Nat, budget: Budget) -> Verdict {
 
   top = range.to else panic("a divisor count's range has a top")
   source: Source = :any_primes(Assembler(target, top))
-  extent = print_range(:count, target, source, range, budget, edit gaps)
+  extent = print_range(Query { function: :count, target, range }, source, budget, edit gaps)
   conclude(gaps, extent)
 }
 
-fn print_range(
-  function: Function,
-  target: Nat,
-  take source: Source,
-  range: Range,
-  budget: Budget,
-  edit gaps: List<Gap>,
-) -> Extent {
+fn print_range(query: Query, take source: Source, budget: Budget, edit gaps: List<Gap>) -> Extent {
+  spec is_sound = (old source).is_sound()
+  spec has_all = every n: Whole {
+    if query.wants(n.value) { (old source).can_find(n.value) }
+  }
+
+  claim never uses Console except [print_solution, print_total_in_range]
+  claim before print_solution(number, powers) { query.allows(number, powers, is_sound) }
+  claim before print_solution(number, _) {
+    every print_solution(earlier, _) returned _ { earlier.value() < number.value() }
+  }
+
+  claim if succeeds { budget.allows(print_solution.calls.size) }
+  claim if succeeds and is_sound and has_all {
+    not is_resolved() or query.bears_out(verdicts.judge([], result), budget)
+  }
+
+  claim if succeeds {
+    gaps.is_empty() == ((old gaps).is_empty() and not met_a_doubt())
+  }
+
+  claim if old source is :candidates(_) { not met_a_doubt() }
+  claim if succeeds {
+    budget.could_give(result) and result is not :nothing_found
+  } else {
+    flush failed _
+  }
+
   // To count the solutions is to use them all.
   wanted = budget.last else if budget.limit == 0 { none } else { budget.limit }
-  end: End = if budget.last is none { :smallest } else { :largest }
-  var listing = Listing(source, range, end, budget.effort, wanted)
-  var checker = Checker(function, target)
-  extent = if budget.last is some(most) {
-    print_last(edit listing, edit checker, range, most)
+  var listing = Listing(source, query.range, budget.end(), budget.effort, wanted)
+  total = if budget.last is some(most) {
+    print_last(query, edit listing, most)
   } else if budget.limit == 0 {
-    print_count(edit listing, edit checker, range)
+    count_all(query, edit listing)
   } else {
-    print_first(edit listing, edit checker, range, budget.limit)
+    print_first(query, edit listing, budget.limit)
   }
 
-  for number in listing.unproved { gaps.push(:unproved_candidate(number)) }
-  extent
+  gaps.append(listing.unproved.map(number => :unproved_candidate(number)))
+  count = total else return if budget.last is none { :stopped_at_limit } else { :only_last }
+  proof query.zero_means_empty(count)
+  if count == 0 { return :none_in_range }
+  print_total_in_range(count)
+  if budget.last is none and budget.limit == 0 { :stopped_at_limit } else { :all_found }
 }
 
-fn print_count(edit listing: Listing, edit checker: Checker, range: Range) -> Extent {
-  var total = 0
+fn Budget.end(self) -> End {
+  if @last is none { :smallest } else { :largest }
+}
+
+fn count_all(query: Query, edit listing: Listing) -> Int {
+  spec is_ready = query.is_owed_by(old listing)
+  claim if is_ready and is_resolved() { query.has_exactly(result) }
+  claim notes_doubts(old listing, listing)
+
+  var checker = Checker(query.function, query.target), total = 0
   while listing.next() is some(find) {
-    if is_answer(edit checker, range, find) { total += 1 }
+    invariant notes_doubts(old listing, listing)
+      and query.is_checked_by(checker, old listing, listing)
+    invariant total == checker.accepted.size
+    invariant every n: Whole {
+      if is_ready and is_resolved() and query.wants(n.value) {
+        was_accepted(n.value, checker) or listing.owes(n.value)
+      }
+    }
+
+    if is_answer(edit checker, query.range, find) { total += 1 }
   }
 
-  if total == 0 { return :none_in_range }
-  print_total_in_range(total)
-  :stopped_at_limit
+  proof query.count_is_exact(checker)
+  total
 }
 
-fn print_first(edit listing: Listing, edit checker: Checker, range: Range, limit: Size?) -> Extent {
-  var taken = 0, shown = 0
+// Returns how many it printed, or none if it left some out.
+fn print_first(query: Query, edit listing: Listing, limit: Size?) -> Int? {
+  spec is_ready = query.is_owed_by(old listing) and old listing.end is :smallest
+  spec is_sound = (old listing).is_sound()
+  claim before print_solution(number, powers) { query.allows(number, powers, is_sound) }
+  claim before print_solution(number, _) {
+    every print_solution(earlier, _) returned _ { earlier.value() < number.value() }
+  }
+
+  claim before print_solution(_, _) { limit is not some(most) or print_solution.calls.size < most }
+  claim if succeeds and is_ready {
+    not is_resolved() or match result {
+      some(total) => query.has_exactly(total) and query.was_printed_whole()
+      none => limit is some(most) and query.was_cut(most, :smallest)
+    }
+  }
+
+  claim notes_doubts(old listing, listing)
+  claim if succeeds { result is not none or limit is not none } else { flush failed _ }
+
+  var checker = Checker(query.function, query.target), taken = 0, shown = 0
   while listing.next() is some(find) {
-    is_proved = is_answer(edit checker, range, find)
-    if limit == taken { return :stopped_at_limit }
+    invariant notes_doubts(old listing, listing)
+      and query.is_checked_by(checker, old listing, listing)
+    invariant checker.accepted.size == shown and print_solution.calls.size == shown
+    invariant shown <= taken and (met_a_doubt() or shown == taken)
+    invariant limit is not some(most) or taken <= most
+    invariant every number in checker.accepted { was_printed(number.value()) }
+    invariant every print_solution(number, _) returned _ { checker.accepted.has(number) }
+    invariant every n: Whole {
+      if is_ready and is_resolved() and query.wants(n.value) {
+        was_accepted(n.value, checker)
+          or (listing.owes(n.value) and comes_after_printed(n.value, :smallest))
+      }
+    }
+
+    is_proved = is_answer(edit checker, query.range, find)
+    if limit == taken {
+      spec extra = Whole { value: find.number.value() }
+      prove met_a_doubt() or not was_printed(extra.value)
+      return none
+    }
+
     taken += 1
     if not is_proved { continue }
 
@@ -65,24 +179,85 @@ fn print_first(edit listing: Listing, edit checker: Checker, range: Range, limit
     if shown % answers_per_flush == 0 { flush() }
   }
 
-  end_whole_list(shown)
+  proof query.count_is_exact(checker)
+  shown
 }
 
-fn print_last(edit listing: Listing, edit checker: Checker, range: Range, most: Int) -> Extent {
-  var finds = List<Find>()
-  while finds.size <= most and listing.next() is some(find) { finds.push(find) }
+// Returns how many it printed, or none if it left some out.
+fn print_last(query: Query, edit listing: Listing, most: Count) -> Int? {
+  spec is_ready = query.is_owed_by(old listing) and old listing.end is :largest
+  spec is_sound = (old listing).is_sound()
+  claim before print_solution(number, powers) { query.allows(number, powers, is_sound) }
+  claim before print_solution(number, _) {
+    every print_solution(earlier, _) returned _ { earlier.value() < number.value() }
+  }
+
+  claim before print_solution(_, _) { print_solution.calls.size < most }
+  claim if succeeds and is_ready {
+    not is_resolved() or match result {
+      some(total) => query.has_exactly(total) and query.was_printed_whole()
+      none => query.was_cut(most, :largest)
+    }
+  }
+
+  claim notes_doubts(old listing, listing)
+  claim succeeds or flush failed _
 
   // One more than is wanted shows that some are left out.
-  var shown = 0
+  finds = take_finds(edit listing, most)
+  var checker = Checker(query.function, query.target), shown = 0
   for at, find in reverse finds {
-    if not is_answer(edit checker, range, find) or at == most { continue }
+    invariant query.is_checked_by(checker, old listing, listing)
+    invariant print_solution.calls.size == shown and shown <= max(min(finds.size, most) - at, 0)
+    invariant met_a_doubt() or shown == max(min(finds.size, most) - at, 0)
+    invariant finds.size > most or checker.accepted.size == shown
+    invariant every print_solution(number, _) returned _ {
+      checker.accepted.has(number)
+        and (any find in finds { find.number == number })
+        and (met_a_doubt() or finds.size <= most or finds[most].number.value() < number.value())
+    }
+
+    invariant every done in at..finds.size {
+      met_a_doubt()
+        or (checker.accepted.has(finds[done].number)
+          and (done == most or was_printed(finds[done].number.value())))
+    }
+
+    if not is_answer(edit checker, query.range, find) or at == most { continue }
 
     print_solution(find.number, find.powers)
     shown += 1
     if shown % answers_per_flush == 0 { flush() }
   }
 
-  if finds.size > most { :only_last } else { end_whole_list(shown) }
+  proof query.count_is_exact(checker)
+  proof if finds.size > most {
+    extra = Whole { value: finds[most].number.value() }
+    prove met_a_doubt() or not was_printed(extra.value)
+  }
+
+  if finds.size > most { none } else { shown }
+}
+
+// Returns the next `most` finds, and the one after them if there is one.
+fn take_finds(edit listing: Listing, most: Count) -> List<Find> {
+  claim result.size <= most + 1 and notes_doubts(old listing, listing)
+  claim are_next(result, old listing, listing)
+  claim every n: Whole {
+    if decisions_were_right() and (old listing).owes(n.value) and result.size <= most {
+      any find in result { find.number.value() == n.value }
+    }
+  }
+
+  var finds = List<Find>()
+  while finds.size <= most {
+    invariant finds.size <= most + 1 and notes_doubts(old listing, listing)
+    invariant are_next(finds, old listing, listing)
+
+    finds.push(listing.next() else break)
+  }
+
+  finds
 }
 
 // Returns false for a find that's in doubt. Any other has to be right.
@@ -93,12 +268,6 @@ fn is_answer(edit checker: Checker, range: Range, find: Find) -> Bool {
   }
 
   true
-}
-
-fn end_whole_list(total: Int) -> Extent {
-  if total == 0 { return :none_in_range }
-  print_total_in_range(total)
-  :all_found
 }
 
 fn print_total_in_range(total: Int) {

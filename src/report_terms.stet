@@ -45,3 +45,67 @@ spec fn covered_every_number(target: Nat) -> Bool {
     }
   }
 }
+
+spec fn Query.wants(self, n: Int) -> Bool {
+  @function.is_solution(n, @target.value()) and @range.holds(n)
+}
+
+spec fn Query.has_exactly(self, total: Int) -> Bool {
+  opaque
+  any list: Wholes {
+    list.values.size == total
+      and list.values.all_distinct(n => n)
+      and every n: Whole { @wants(n.value) == list.values.has(n.value) }
+  }
+}
+
+spec fn Query.is_empty(self) -> Bool {
+  every n: Whole { not @wants(n.value) }
+}
+
+spec fn Query.was_printed_whole(self) -> Bool {
+  every n: Whole {
+    if @wants(n.value) { was_printed(n.value) }
+  }
+}
+
+spec fn comes_after_printed(n: Int, end: End) -> Bool {
+  every print_solution(number, _) returned _ { end.comes_before(number.value(), n) }
+}
+
+// Whether `count` were printed, some were left out, and all of those are farther from `end`.
+spec fn Query.was_cut(self, count: Int, end: End) -> Bool {
+  print_solution.calls.size == count
+    and (any n: Whole { @wants(n.value) and not was_printed(n.value) })
+    and every n: Whole {
+      if @wants(n.value) { was_printed(n.value) or comes_after_printed(n.value, end) }
+    }
+}
+
+// Whether the verdict, and any total that was given for the range, are true.
+spec fn Query.bears_out(self, verdict: Verdict, budget: Budget) -> Bool {
+  totals_are_exact = every print_total_in_range(total) returned _ { @has_exactly(total) }
+  (verdict is :unresolved or totals_are_exact) and match verdict {
+    :complete => @was_printed_whole()
+    :empty_range | :no_solution => @is_empty()
+    :limited => (budget.last else budget.limit) is some(count) and @was_cut(count, budget.end())
+    :unresolved => true
+  }
+}
+
+spec fn Budget.allows(self, shown: Int) -> Bool {
+  (@last else @limit) is not some(most) or shown <= most
+}
+
+spec fn Budget.could_give(self, extent: Extent) -> Bool {
+  (extent is not :stopped_at_limit or @limit is not none)
+    and (extent is not :only_last or @last is not none)
+}
+
+// Whether each test of a prime was right, and left no doubt.
+spec fn is_resolved() -> Bool { decisions_were_right() and not met_a_doubt() }
+
+// Whether a number in the range came up, and its largest prime couldn't be proved.
+spec fn met_a_doubt() -> Bool {
+  any Listing.next returned some(find) { find.doubt is not none }
+}
