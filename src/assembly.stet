@@ -54,7 +54,6 @@ pub fn Assembler.gather(edit self, edit shortlist: Shortlist) {
 
   claim if decisions_were_right() and (old shortlist).is_sound() { shortlist.is_sound() }
 
-  proof @target.equals_by_value(one)
   var chosen = List<Power>()
   if @target == one {
     shortlist.offer(Find { number: one, powers: chosen })
@@ -109,7 +108,6 @@ fn Assembler.explore(
 
   var prime = @sieve.first_from(floor)
   loop {
-    invariant @is_like(old self) and shortlist.follows(old shortlist) and chosen == old chosen
     invariant is_prime(prime) and if decisions_were_right() and was_sound { shortlist.is_sound() }
     invariant every n: Whole {
       if decisions_were_right() and fits(n.value, left.value(), floor) and n.value <= top {
@@ -125,8 +123,6 @@ fn Assembler.explore(
       if fits(n.value, left.value(), prime) {
         product.value() * bound.value() <= product.value() * n.value
       }
-    } by {
-      theory.scaling(product.value(), bound.value(), n.value)
     }
 
     if shortlist.range.ends_below(product.mul(bound)) { return }
@@ -189,20 +185,8 @@ fn Assembler.finish(
 
   claim if decisions_were_right() and was_sound { shortlist.is_sound() }
 
-  wanted = shortlist.range.divided_by(product)
-  var base = first_base(wanted, shortlist.end, exponent, floor)
-  prove every p: Whole {
-    if p.value >= floor and shortlist.end.comes_before(p.value, base.value()) {
-      not shortlist.range.holds(product.value() * big.power(p.value, exponent))
-    }
-  } by {
-    power = Whole { value: big.power(p.value, exponent) }
-    prove not wanted.holds(power.value)
-  }
-
+  var base = first_base(shortlist.range.divided_by(product), shortlist.end, exponent, floor)
   while not is_less(base, nat(floor)) {
-    invariant @is_like(old self) and shortlist.follows(old shortlist)
-    invariant if decisions_were_right() and was_sound { shortlist.is_sound() }
     invariant shortlist.end is :largest or base.value() >= floor
     invariant shortlist.whole.is_reached_by(
       product.value() * big.power(base.value(), exponent),

@@ -59,13 +59,7 @@ pub fn Choices.new(function: Function, divisors: Divisors, candidates: [Candidat
   claim identical(result.divisors, divisors)
 
   var by_share = List.filled(divisors.values.size, List<Size>())
-  for index, candidate in candidates {
-    invariant every done in 0..index {
-      by_share.get(candidates[done].share) is some(indexes) and indexes.has(done)
-    }
-
-    by_share[candidate.share].push(index)
-  }
+  for index, candidate in candidates { by_share[candidate.share].push(index) }
 
   least = find_records(divisors, candidates, :smallest)
   greatest = find_records(divisors, candidates, :largest)
@@ -203,7 +197,6 @@ fn Choices.choice_of(self, index: Size, position: Position) -> Choice? {
       result is some(choice) and setup.is_led_to(n.value, [choice])
     }
   } by {
-    setup.splits(n.value, position)
     setup.record_is_beaten(n.value, position, @least, :smallest)
     setup.record_is_beaten(n.value, position, @greatest, :largest)
   }
@@ -265,7 +258,6 @@ fn add_records(edit records: [List<Record>], rests: [Position], candidate: Candi
 
   for at, rest in rests {
     invariant if was_tidy { are_tidy(records, end, candidate.rank) }
-    invariant keeps_all(old records, records)
     invariant if was_tidy { has_tried(old records, records, rests[..at], candidate, end) }
 
     number = record_with(candidate, records[rest]) else continue

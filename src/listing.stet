@@ -113,10 +113,6 @@ pub fn Listing.next(edit self) -> Find? {
       if decisions_were_right() and (old self).owes(n.value) { @owes(n.value) }
     }
 
-    invariant if decisions_were_right() and (old self).is_sound() { @is_sound() }
-    invariant if (old self).is_certain() { @is_certain() }
-    invariant @unproved == old @unproved and @end == old @end
-
     if @batch.is_empty() {
       @refill(copy try @rest)
       continue

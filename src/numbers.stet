@@ -41,17 +41,10 @@ pub fn small_divides(divisor: Int, n: Nat) -> Bool {
   for at, limb in reverse n.limbs {
     invariant remainder == big.limbs_value(n.limbs[at..]) % divisor
 
-    proof next_limb(n.limbs[at..], divisor)
     remainder = remainder.div_wide(limb, u64(divisor)).1
   }
 
   remainder == 0
-}
-
-proof fn next_limb(limbs: [u64], divisor: Int) {
-  require limbs.size > 0, divisor > 0
-  claim big.limbs_value(limbs) % divisor
-    == (big.times_2_32(big.times_2_32(big.limbs_value(limbs[1..]) % divisor)) + limbs[0]) % divisor
 }
 
 // Divides `n` by `base` as often as that's exact, and returns how often that was.

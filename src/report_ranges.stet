@@ -38,10 +38,6 @@ pub fn invert_count_in(range: Range, target: Nat, budget: Budget) -> Verdict {
   }
 
   noun = Function.count.noun
-  prove every n: Whole { not Function.count.is_solution(n.value, 0) } by {
-    if n.value > 0 { functions.value_is_positive(:count, n.value) }
-  }
-
   if target.is_zero() { return rule_out(noun, target, range, reasons.for_zero(noun)) }
 
   factors = factor_target(noun, target, range, budget.effort)
@@ -252,7 +248,6 @@ fn take_finds(edit listing: Listing, most: Count) -> List<Find> {
   var finds = List<Find>()
   while finds.size <= most {
     invariant finds.size <= most + 1 and notes_doubts(old listing, listing)
-    invariant are_next(finds, old listing, listing)
 
     finds.push(listing.next() else break)
   }

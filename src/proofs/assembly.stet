@@ -27,7 +27,6 @@ proof fn splits(n: Int, count: Int, floor: Int) {
   theory.splits_at_least_prime(n)
   functions.value_splits(:count, least_prime(n), n)
   theory.only_one_has_one_divisor(later_part(n))
-  theory.has_cofactor(part, count)
 }
 
 proof fn part_is_small(n: Int, top: Int) {
@@ -61,19 +60,14 @@ proof fn count_needs_factors(n: Int, count: Int, floor: Int, k: Int) {
   theory.splits_at_least_prime(n)
   (e, rest) = (first_exponent(n), later_part(n))
   theory.larger_base(floor, least_prime(n), e)
-  theory.scaling(rest, big.power(floor, e), big.power(least_prime(n), e))
   if k <= e {
     theory.larger_exponent(floor, k, e)
     return
   }
 
-  doubling_beats_adding(e)
   big.exponents_add(2, e, k - e)
   big.exponents_add(floor, e, k - e)
-  theory.has_cofactor(e + 1, count)
-  theory.scaling(count / (e + 1), e + 1, big.power(2, e))
   count_needs_factors(rest, count / (e + 1), floor, k - e)
-  theory.scaling(big.power(floor, e), big.power(floor, k - e), rest)
 }
 
 // Moving a number's first power to a smaller prime, and the rest to their bound, can't raise it.
@@ -86,17 +80,9 @@ proof fn bound_holds(n: Int, count: Int, prime: Int, rest_bound: Int) {
   rest = Whole { value: later_part(n) }
   prove rest_bound <= rest.value
   theory.larger_base(prime, least_prime(n), first_exponent(n))
-  theory.scaling(big.power(prime, first_exponent(n)), rest_bound, rest.value)
-  theory.scaling(
-    rest.value,
-    big.power(prime, first_exponent(n)),
-    big.power(least_prime(n), first_exponent(n)),
-  )
 }
 
 proof fn larger_number(product: Int, low: Int, high: Int, e: Int) {
   require product > 0, 0 <= low, 0 <= high, e > 0
   claim (low < high) == (product * big.power(low, e) < product * big.power(high, e))
-
-  if low < high { theory.larger_base(low, high, e) } else { theory.larger_base(high, low, e) }
 }

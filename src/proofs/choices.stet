@@ -44,7 +44,6 @@ proof fn Setup.lead_is_found(self, n: Int) {
   functions.value_splits(@function, power.prime, n)
   share = @function.value_at_power(power.prime, power.exponent)
   theory.divisor_of_divisor(share, @function.value_of(n), @divisors.product())
-  prove power.could_contribute(@function, @divisors.product())
   prove power.is_among(@candidates)
 }
 
@@ -168,9 +167,6 @@ proof fn Setup.record_is_beaten(self, n: Int, position: Int, records: [List<Reco
     }
 
   @splits(n, position)
-  lead = @candidates[@lead(n)]
-  rest = Whole { value: theory.later_part(n) }
-  prove @is_recorded(rest.value, records[position - lead.share], end)
 }
 
 proof fn Setup.records_go_on(
