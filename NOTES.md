@@ -33,6 +33,8 @@
 - A `--limit` or `--last` that leaves nothing out doesn't stop a list from being called complete.
 - `count` with `--limit 0` and no range lists no divisors, so `--max-divisors` doesn't apply to it.
   A factor that's in doubt still leaves it unresolved.
+- A divisor count that's above `--to`, and has over 2,048 bits without its primes below 1,024, isn't
+  factored. Its heading has no factors, and the range is called empty.
 - A range with no solution in it is called empty under `--limit 0` too, and never gets "Found 0".
 - An unresolved run that lists a whole range still says how many it found there, unless that's none.
 - For `count` with a range, a number whose largest prime can't be proved isn't printed or counted,

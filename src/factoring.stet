@@ -17,6 +17,9 @@ pub data Factor { power: Power, primality: Primality }
 // The rho method takes a gcd once in this many steps, since that costs far more than a step.
 const batch_size = 128
 
+// Past this, the tests and roots alone can take minutes, whatever the effort.
+const max_quick_bits = 2048
+
 spec fn product_value(factors: [Factor]) -> Int {
   numbers.product_value(factors.map(found => found.power))
 }
@@ -67,6 +70,15 @@ pub fn factor(n: Nat, means: Means) -> List<Factor> {
   }
 
   factors
+}
+
+// Returns true if much of `n` is left once its small primes are taken out.
+pub fn is_slow_to_factor(n: Nat) -> Bool {
+  require not n.is_zero()
+
+  var rest = copy n
+  for prime in primes.small_primes { _ = numbers.divide_out(edit rest, nat(prime)) }
+  rest.bit_length() > max_quick_bits
 }
 
 // Returns the factors whose bases are proved to be prime.

@@ -363,6 +363,22 @@ test "a divisor count's bound may be of any size" with scenarios {
     """)
 }
 
+test "a divisor count above the range is ruled out, however slow it is to factor" with scenarios {
+  expect_output("count {huge} --to 1000000000 --last 3", 1, """
+    Numbers whose divisor count is {huge}
+    Only those up to 1000000000.
+    There is no solution in the range.
+    """)
+}
+
+test "a huge divisor count that's quick to factor is shown with its factors" with scenarios {
+  expect_output("count {nat(2).pow(3000)} --to 1000000000 --last 3", 1, """
+    Numbers whose divisor count is {nat(2).pow(3000)} = 2^3000
+    Only those up to 1000000000.
+    There is no solution in the range.
+    """)
+}
+
 test "a bound may be far above every solution" with scenarios {
   expect_output("totient 4 --from {huge}", 1, """
     Numbers whose totient is 4 = 2^2

@@ -40,11 +40,19 @@ pub fn invert_count_in(range: Range, target: Nat, budget: Budget) -> Verdict {
   noun = Function.count.noun
   if target.is_zero() { return rule_out(noun, target, range, reasons.for_zero(noun)) }
 
+  // No number has more divisors than its own size, which settles a target that's too big to factor.
+  top = range.to else panic("a divisor count's range has a top")
+  if is_less(top, target) and factoring.is_slow_to_factor(target) {
+    prove every n: Whole { not query.wants(n.value) } by { theory.count_is_small(n.value) }
+    Console.print(heading(noun, target))
+    print_bounds(range)
+    return conclude([], :none_in_range)
+  }
+
   factors = factor_target(noun, target, range, budget.effort)
   var gaps = verdicts.factoring_gaps(factors)
   if has_too_many_divisors(factors, budget, edit gaps) { return conclude(gaps, :nothing_found) }
 
-  top = range.to else panic("a divisor count's range has a top")
   source: Source = :any_primes(Assembler(target, top))
   extent = print_range(Query { function: :count, target, range }, source, budget, edit gaps)
   conclude(gaps, extent)

@@ -5,7 +5,10 @@ import math
 import os
 import random
 import subprocess
+import sys
 from collections import defaultdict
+
+sys.set_int_max_str_digits(0)
 
 LEFT_OUT = "Smaller solutions are left out because of --last."
 STOPPED = "The list stops here because of --limit."
@@ -102,7 +105,7 @@ for function in ["totient", "sum"]:
 for count, solutions in scan(10**9 - 200_000, 10**9).items():
     if len(solutions) > 3:
         expect_last_three(["count", count, "--to", 10**9], solutions)
-for count in [1, 3, 5, 7, 25, 29, 31, 49, 105, 1024, 1344, 1345, 10**30, 2**10000]:
+for count in [1, 3, 5, 7, 25, 29, 31, 49, 105, 1024, 1344, 1345, 10**30, 2**10000, math.factorial(10000)]:
     expect_last_three(["count", count, "--to", 10**9], every_solution(count, 10**9) if count < 2000 else [])
 
 for count in [1001, 65536, 103680, 1000000007]:

@@ -202,3 +202,5 @@ pub proof fn totient_is_even_past_two(n: Int) {
   totient_with_one_more(p, n / p)
   divisors_of_prime(2, p)
 }
+
+pub proof fn count_is_small(n: Int) { claim divisor_count(n) <= max(n, 0) }
