@@ -43,6 +43,22 @@ Found 8389371542 solutions.
 2432902011308078881 = 1429428001 * 1702010881
 The list stops here because of --limit.
 
+$ out/preimage sum 72 --from 47
+Numbers whose divisor sum is 72 = 2^3 * 3^2
+Only those from 47 up.
+51 = 3 * 17
+55 = 5 * 11
+71 = 71
+Found 3 solutions in the range.
+The list is complete.
+
+$ out/preimage count 12 --to 1000000000 --last 2
+Numbers whose divisor count is 12 = 2^2 * 3
+Only those up to 1000000000.
+999999987 = 3 * 7^2 * 6802721
+999999996 = 2^2 * 3 * 83333333
+Smaller solutions are left out because of --last.
+
 $ out/preimage totient 4 | grep '^[0-9]' | cut -d' ' -f1
 5
 8
@@ -52,14 +68,16 @@ $ out/preimage totient 4 | grep '^[0-9]' | cut -d' ' -f1
 
 | Option | What it does |
 |-|-|
-| `-n N`, `--limit N` | Prints only the first N solutions or patterns. With 0, you get just the number of solutions, or for `count` the smallest example. |
+| `--from A`, `--to B` | Keeps the solutions with A ≤ n ≤ B. Either one makes a range, and a bound can have any number of digits. With a range, `count` lists numbers in place of patterns, and it needs `--to`. |
+| `-n N`, `--limit N` | Prints only the first N solutions or patterns. With 0, you get just the number of solutions, or for `count` with no range the smallest example. |
+| `--last N` | Prints only the N largest solutions, still in increasing order. N is at least 1. It can't be used with `--limit`, and for `count` it needs `--to`. |
 | `--effort N` | Sets how hard to try to split or prove each number above 2^64, in units of about 0.1 s. The default is 10. |
 | `--max-divisors N` | Gives up on a target with more divisors than this, since they're all held in memory. The default is 2,000,000. |
 
 | Exit code | Meaning |
 |-|-|
 | 0 | There are solutions, and every branch was resolved. |
-| 1 | There is no solution. |
+| 1 | There is no solution, or none in the range. |
 | 2 | The command line is wrong. |
 | 3 | A branch is unresolved, and the last lines say which. What's printed is right, but answers may be missing. |
 | 101 | Output was lost, as on a full disk, or one of the checks below failed. Standard error says which. |
@@ -76,11 +94,31 @@ grows with the target's divisors, so 25! takes about 80 s. Three other things ca
 - A target of thousands of digits can take minutes whatever the effort, as `sum` of 2^10000 and
   `count` of 10000! do.
 
+### Which ranges are slow
+
+The last 3 for the totient 20! take a second. So do the 3 on either side of 10^15 for the totient
+17!, the last 3 up to 10^9 for a divisor count, and the first 1,000 up to 10^18 with 100 divisors.
+These kinds take longer:
+- **A divisor count that many numbers have, near a large bound.** That's `--last` with a large `--to`,
+  or any large `--from`, however narrow the range. Every choice of all but the largest prime is tried.
+  Up to 10^12, the last 3 with 64 divisors take 10 s. Up to 10^18, those with 4 take 30 s and 1.7 GB,
+  and most counts up to several thousand are out of reach. Counts with few choices stay quick
+  there, such as 2, 1001, 65536 and 103680. So do the first solutions, if there's no `--from`.
+- **A totient or a divisor sum with billions of solutions.** A range or `--last` takes about ten
+  times the memory that `--limit` alone does, and a bound in the thick of the solutions takes time
+  too. For the totient 20!, such a bound takes 4 s and 600 MB. For 22! it takes 25 s and 2.2 GB, and
+  `--last` alone takes 5 s and 1 GB.
+- **Counting a range that has millions.** `--limit 0` goes through them all, so the 38 million up to
+  10^15 for the totient 17! take two minutes. `--last N` holds its N solutions in memory.
+- **A divisor count whose solutions have a prime above 2^64.** Each such prime has to be proved, which
+  can take 2 s at the default effort. Far above that, most can't be, and the run is unresolved.
+
 ## How it's checked
 
 The claims are about the definitions in src/theory.stet, which count and add up divisors and count
 the numbers that share no factor. The textbook formulas are proved from those. The main claims are
-on `invert` and `invert_count` in src/report.stet, and most of the lemmas are in src/proofs/.
+on `invert` and `invert_count` in src/report.stet, and on `invert_count_in` in
+src/report_ranges.stet. Most of the lemmas are in src/proofs/.
 
 **Taken on trust.** The proofs about answers assume that the prime test was right each time that it
 called a number prime or composite in that run. Below 2^64 that's a Miller-Rabin test that has no
@@ -92,33 +130,42 @@ prime by Miller-Rabin alone, and that the factors for a theorem multiply to an F
 - If it says that there's no solution, then there is none.
 - With every branch resolved, no prime power that could contribute is overlooked, and there are no
   more solutions than it says that it found.
+- A range that's called complete has every solution in it, and one that's called empty has none.
+- With every branch resolved, the number that it says it found in a range is exact.
+- With every branch resolved, a list that `--last N` cuts has just the N largest solutions in the
+  range, and a range that `--limit N` cuts has just the N smallest. Some really were left out.
 - A list of patterns that's called complete has every pattern, and every number with that divisor
   count fits one of them.
 - No number below the example that's called the smallest has that divisor count.
 - A list is called complete only if it ran to its end. The verdict is "unresolved" exactly when a
-  factor or a candidate was left in doubt, or the divisors were needed and were too many. Each
+  factor or a candidate was left in doubt, or the divisors were counted and were too many. Each
   verdict gets its own closing words.
-- `--limit N` lists at most N answers, and is blamed only if N is 0 or the search had another.
+- `--limit N` and `--last N` list at most N answers. With no range, `--limit` is blamed only if N is
+  0 or the search had another.
 - The factors that are found for a target multiply to it. If they're all prime, the number of
   divisors that's compared with `--max-divisors` is right.
 
 **Checked on every run.** The program stops if one of these checks fails. What each one guarantees
 is proved, but that they never fail is only tested.
-- A solution is checked before it's printed. It then gives exactly the target, is above all those
-  before it, and comes with different primes whose powers multiply to it.
-- A finished list of solutions has to be as long as the count. So one that's called complete has
-  every solution, though the search that lists them isn't proved.
+- A solution is checked before it's printed. It then gives exactly the target, lies in the range, is
+  above all those before it, and comes with different primes whose powers multiply to it.
+- With no range, a finished list of solutions has to be as long as the count. So one that's called
+  complete has every solution, though the search that lists them isn't proved.
 - A pattern is checked before it's printed. It then gives the target for any different primes, has
   its largest exponent first, and comes after all those before it, so it comes once.
 - The smallest example is checked to have the target as its divisor count.
 
 **Only tested**
-- That the number of solutions isn't too high when `--limit` cuts the list.
+- With no range, that the number of solutions isn't too high when `--limit` or `--last` cuts the
+  list, and that `--limit` gives the very smallest.
+- When the line with a range's total is printed, and that a target with no solution at all gets its
+  reason and not just an empty range.
+- That the line about `--limit` or `--last` is right when a range is unresolved.
 - That branches get resolved. The claims would allow leaving any number in doubt.
 - The lines of a reason for no solution, which are compared with the definitions for small targets,
   and the lines that say which branches are unresolved.
-- Reading the command line, the exit code for each verdict, and how the total, factors, patterns
-  and the example are written out.
+- Reading the command line, the exit code for each verdict, and how the range, totals, factors,
+  patterns and the example are written out.
 - That no other line of the output looks like an answer.
 - That a run stops, and says so, within a thousand answers of losing any output.
 - That a run ends, and how much time and memory it takes.
