@@ -259,7 +259,15 @@ fn factor_target(noun: Str, target: Nat, range: Range, effort: Effort) -> List<F
 }
 
 fn list_divisors(factors: [Factor], budget: Budget, edit gaps: List<Gap>) -> Divisors? {
+  spec divisor_count = divisors.count(factors.map(factor => factor.power))
+  claim (result is none) == (divisor_count.value() > budget.max_divisors)
   claim if result is some(listed) { listed.factors == factors.map(factor => factor.power) }
+  claim gaps
+    == if result is none {
+      old gaps + [:too_many_divisors(divisor_count, is_fully_factored(factors))]
+    } else {
+      old gaps
+    }
 
   if has_too_many_divisors(factors, budget, edit gaps) { return none }
   Divisors(factors.map(factor => factor.power))
