@@ -1,9 +1,8 @@
 # Notes
 
 ## Open questions about the spec
-- Should `count` with a range give up on a target that it can't factor, or that has more divisors
-  than `--max-divisors`? Its search needs neither the factors nor a list of the divisors, so it
-  could answer. The owner said that giving up stays as it is, so the run is unresolved.
+- Is `0 * 2^999999` a wrong command line? The product is 0, but it has a power of more than 100,000
+  digits in it. It's refused, as is any product with a factor that long.
 
 ## Rules that must always hold
 1. Every answer gives exactly the target, and lies in the range if there is one.
@@ -17,10 +16,18 @@
    answer is smaller than the one that's called the smallest.
 7. Unless a branch is unresolved, `--limit` gives the very smallest solutions in the range, and
    `--last` the very largest.
+8. A product stands for exactly the number that it multiplies out to.
+9. If I write out a target's primes, the run never says that a factor of the target wasn't split.
 
 ## Other rules
-- A target or a bound is written in decimal digits alone. A target of 0 is a question with no
-  solution, a bound may be 0, and a negative number is a wrong command line.
+- A target of 0 is a question with no solution, a bound may be 0, and a negative number is a wrong
+  command line.
+- In a product, spaces may stand only beside a `*`. A factor may be 0, 1, composite or repeated, and
+  a power of 0 or 1 may have any exponent from 1 up.
+- A factor that I write isn't taken to be prime. It's split or proved like any other number, with
+  the help of the other factors, and one that can't be proved leaves the run unresolved.
+- A target that's ruled out at a glance, such as an odd totient, has no factors in its heading, even
+  if it was written as a product.
 - The totient of 1 is 1.
 - There's one smallest example for the whole answer, and not one for each pattern.
 - Only solutions and the smallest example begin with a digit, and only patterns begin with `p1`.
@@ -33,8 +40,11 @@
 - A `--limit` or `--last` that leaves nothing out doesn't stop a list from being called complete.
 - `count` with `--limit 0` and no range lists no divisors, so `--max-divisors` doesn't apply to it.
   A factor that's in doubt still leaves it unresolved.
-- A divisor count that's above `--to`, and has over 2,048 bits without its primes below 1,024, isn't
-  factored. Its heading has no factors, and the range is called empty.
+- `count` with a range gives up on a target that it can't factor, or that has more divisors than
+  `--max-divisors`, though its search needs neither.
+- But a divisor count that's above `--to`, and has over 2,048 bits without its primes below 1,024,
+  isn't factored. Its heading has no factors, and the range is called empty. For a product, that
+  takes one written number of that size, whatever the exponents.
 - A range with no solution in it is called empty under `--limit 0` too, and never gets "Found 0".
 - An unresolved run that lists a whole range still says how many it found there, unless that's none.
 - For `count` with a range, a number whose largest prime can't be proved isn't printed or counted,
