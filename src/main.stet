@@ -4,6 +4,7 @@ import cli
 import io
 import system
 import ./factoring { Effort }
+import ./products { Product }
 import ./ranges { Range }
 import ./report { Budget, Count }
 import ./verdicts { Verdict }
@@ -74,9 +75,10 @@ fn read_range(options: Options) -> Range {
   range
 }
 
-fn read_bound(text: Text?) -> Nat? {
-  Nat.parse_decimal(try text, system.no_limit)
-    else fail cli.invalid("preimage", "a bound must be a whole number, in digits alone")
+fn read_bound(text: Text?) -> Nat? { read_number("a bound", try text).number }
+
+fn read_number(name: LogLine, text: Str) -> Product {
+  products.parse(text) catch e { fail cli.invalid("preimage", "{name} {e.complaint}") }
 }
 
 fn answer(question: Question, target: Nat, range: Range, budget: Budget) -> Verdict {

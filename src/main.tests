@@ -523,6 +523,17 @@ test "any range and cut give what a scan does" (multiple: Target, bounds: [Bound
   })
 }
 
+test "a bound may be a product, and is shown in digits" with scenarios {
+  expect_output("sum 72 --from '2^4 * 3' --to 2^6", 0, """
+    Numbers whose divisor sum is 72 = 2^3 * 3^2
+    Only those from 48 to 64.
+    51 = 3 * 17
+    55 = 5 * 11
+    Found 2 solutions in the range.
+    The list is complete.
+    """)
+}
+
 test "a wrong range or --last exits with 2" with scenarios {
   arguments = each(
     "sum 6 --from 8 --to 7",
@@ -531,6 +542,9 @@ test "a wrong range or --last exits with 2" with scenarios {
     "sum 6 --to 1e9",
     "sum 6 --to +9",
     "sum 6 --to=",
+    "sum 6 --from 2^3 --to 7",
+    "sum 6 --from '2 *'",
+    "count 12 --to 2^99999999999999999999 --limit 1",
     "count 12 --from 100 --limit 3",
     "count 1 --from 0",
     "count 12 --last 3",
