@@ -72,6 +72,69 @@ pub fn factor(n: Nat, means: Means) -> List<Factor> {
   factors
 }
 
+// Factors a product one base at a time, so that nothing which was written is searched for. Returns
+// the factors with the smallest base first.
+pub fn factor_product(powers: [Power], effort: Effort) -> List<Factor> {
+  // A small base is always factored in full. A large one may not be, and what's left of it mustn't
+  // hide another of the factors, or the divisors would be miscounted.
+  small = factor_each(powers.filter(power => not is_large(power.base)), effort)
+  var coprime = small.map(found => found.power)
+  for power in powers {
+    if is_large(power.base) { add_coprime(edit coprime, power) }
+  }
+
+  factor_each(coprime, effort)
+}
+
+fn is_large(n: Nat) -> Bool { n.bit_length() > 64 }
+
+fn factor_each(powers: [Power], effort: Effort) -> List<Factor> {
+  var factors = List<Factor>()
+  for power in powers {
+    // A large prime is proved from the factors of a neighbor, which may be among those before it.
+    known_primes = if is_large(power.base) { proved(factors).map(known => known.base) } else { [] }
+    for found in factor(power.base, Means { effort, known_primes }) {
+      raised = Power { ..found.power, exponent: found.power.exponent * power.exponent }
+      merge(edit factors, Factor { power: raised, primality: found.primality })
+    }
+  }
+
+  factors
+}
+
+// Multiplies the factors by one more, whose base may be among them already.
+fn merge(edit factors: List<Factor>, take extra: Factor) {
+  at = factors.partition_point(found => is_less(found.power.base, extra.power.base))
+  if at < factors.size and factors[at].power.base == extra.power.base {
+    factors[at].power.exponent += extra.power.exponent
+  } else {
+    factors.insert(at, extra)
+  }
+}
+
+// Multiplies `powers` by one more. Their bases are in order and share no factor, and any that would
+// are split at their common one.
+fn add_coprime(edit powers: List<Power>, power: Power) {
+  var pending: List<Power> = [power]
+  while pending.pop() is some(next) {
+    if next.base == one { continue }
+    if powers.find_where(other => other.base.gcd(next.base) != one) is some(at) {
+      pending.append(split_common(powers.remove(at), next))
+    } else {
+      powers.insert(powers.partition_point(other => is_less(other.base, next.base)), next)
+    }
+  }
+}
+
+// Returns three powers with the same product: what's left of each, and what their bases share.
+fn split_common(take a: Power, take b: Power) -> List<Power> {
+  common = a.base.gcd(b.base)
+  in_a = numbers.divide_out(edit a.base, common)
+  in_b = numbers.divide_out(edit b.base, common)
+  shared = Power { base: common, exponent: in_a * a.exponent + in_b * b.exponent }
+  [a, b, shared]
+}
+
 // Returns true if much of `n` is left once its small primes are taken out.
 pub fn is_slow_to_factor(n: Nat) -> Bool {
   require not n.is_zero()
