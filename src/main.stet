@@ -2,7 +2,6 @@
 import big { Nat }
 import cli
 import io
-import system
 import ./factoring { Effort }
 import ./products { Product }
 import ./ranges { Range }
@@ -10,6 +9,7 @@ import ./report { Budget, Count }
 import ./verdicts { Verdict }
 
 // Finds every integer with a given totient, divisor sum or divisor count.
+// TARGET, A and B are in digits, or are products such as '2^8 * 3^4 * 5' or 10^18.
 data Options {
   from: Text?,                     // print only the solutions that are at least A
   to: Text?,                       // print only the solutions that are at most B
@@ -52,13 +52,10 @@ fn main() -> u8 {
   verdict.exit_code
 }
 
-fn read_target(question: Question) -> Nat {
-  digits = match question {
-    :totient(text) | :sum(text) | :count(text) => text
+fn read_target(question: Question) -> Product {
+  match question {
+    :totient(text) | :sum(text) | :count(text) => read_number("TARGET", text)
   }
-
-  Nat.parse_decimal(digits, system.no_limit)
-    else fail cli.invalid("preimage", "TARGET must be a whole number, in digits alone")
 }
 
 fn read_range(options: Options) -> Range {
@@ -81,7 +78,7 @@ fn read_number(name: LogLine, text: Str) -> Product {
   products.parse(text) catch e { fail cli.invalid("preimage", "{name} {e.complaint}") }
 }
 
-fn answer(question: Question, target: Nat, range: Range, budget: Budget) -> Verdict {
+fn answer(question: Question, target: Product, range: Range, budget: Budget) -> Verdict {
   verdict = match question {
     :totient(_) => report.invert(:totient, target, range, budget)
     :sum(_) => report.invert(:sum, target, range, budget)

@@ -9,6 +9,8 @@ const max_digits = 100_000
 // A number, with the powers that it was written as. Their bases may be anything, in any order.
 pub type Product { pub readonly number: Nat, pub readonly powers: List<Power> }
 
+pub spec fn Product.value(self) -> Int { @number.value() }
+
 pub table Mistake | complaint: LogLine {
   malformed       | "must be a whole number, in digits or as a product such as '2^8 * 3^4 * 5'"
   too_large       | "can't be a product or a power of more than 100,000 digits"

@@ -16,6 +16,7 @@ import ./functions { Finite, Function }
 import ./listing { Listing, Source }
 import ./numbers { Power, is_less, nat, one, product_text }
 import ./patterns { Pattern, Patterns }
+import ./products { Product }
 import ./proving { decisions_were_right }
 import ./ranges { End, Range }
 import ./reasons
@@ -33,13 +34,13 @@ pub data Budget { limit: Size?, last: Count?, effort: Effort, max_divisors: Size
 // A list can be all but endless, so it's flushed this often, to find out if it's being lost.
 const answers_per_flush = 1000
 
-pub fn invert(function: Finite, target: Nat, range: Range, budget: Budget) -> Verdict {
-  spec query = Query { function, target, range }
+pub fn invert(function: Finite, target: Product, range: Range, budget: Budget) -> Verdict {
+  spec query = Query { function, target: target.number, range }
 
   // Every answer gives exactly the target, lies in the range, and comes with its factorization.
   claim before print_solution(number, powers) {
     range.holds(number.value())
-      and if decisions_were_right() { is_right_answer(function, target, number, powers) }
+      and if decisions_were_right() { is_right_answer(function, target.number, number, powers) }
   }
 
   // Every answer appears once, in increasing order.
@@ -114,8 +115,8 @@ pub fn invert(function: Finite, target: Nat, range: Range, budget: Budget) -> Ve
     flush failed _ and conclude never called
   }
 
-  if reasons.at_a_glance(function, target) is some(reason) {
-    return rule_out(function.noun, target, range, reason)
+  if reasons.at_a_glance(function, target.number) is some(reason) {
+    return rule_out(function.noun, target.number, range, reason)
   }
 
   factors = factor_target(function.noun, target, range, budget.effort)
@@ -147,15 +148,16 @@ pub fn invert(function: Finite, target: Nat, range: Range, budget: Budget) -> Ve
   if not range.is_bounded() { print_total(total) }
   if range.is_bounded() or (budget.last is some(most) and is_less(nat(most), total)) {
     source: Source = :candidates(Choices(function, divisors, found.proved))
-    extent = print_range(Query { function, target, range }, source, budget, edit gaps)
+    extent =
+      print_range(Query { function, target: target.number, range }, source, budget, edit gaps)
     return conclude(gaps, extent)
   }
 
-  extent = print_solutions(function, target, divisors, found.proved, total, budget.limit)
+  extent = print_solutions(function, target.number, divisors, found.proved, total, budget.limit)
   conclude(gaps, extent)
 }
 
-pub fn invert_count(target: Nat, budget: Budget) -> Verdict {
+pub fn invert_count(target: Product, budget: Budget) -> Verdict {
   // The example gives exactly the target, and if it's called the smallest, then it is.
   claim (print_example called) == (target.value() > 1)
   claim before print_example(example, is_smallest) {
@@ -172,17 +174,21 @@ pub fn invert_count(target: Nat, budget: Budget) -> Verdict {
   }
 
   // Nothing is missing from a list that's called complete.
-  claim if succeeds and result is :complete and target != one {
-    not decisions_were_right() or (printed_every_pattern(target) and covered_every_number(target))
+  claim if succeeds and result is :complete and target.number != one {
+    not decisions_were_right()
+      or (printed_every_pattern(target.number) and covered_every_number(target.number))
   }
 
-  claim if succeeds and result is :complete and target != one {
+  claim if succeeds and result is :complete and target.number != one {
     any factor_target returned factors { is_fully_factored(factors) }
       and print_patterns returned :all_found
   }
 
   claim (succeeds and result is :no_solution) == (target.value() == 0)
-  claim if succeeds and result is :complete and target == one { Console.print("1 = 1") called }
+  claim if succeeds and result is :complete and target.number == one {
+    Console.print("1 = 1") called
+  }
+
   claim before print_patterns(limit: limit) { limit == budget.limit }
   claim if budget.limit == 0 { succeeds and result is not :complete }
   claim if succeeds { (result is :unresolved) == has_gap_in_divisors() }
@@ -201,28 +207,28 @@ pub fn invert_count(target: Nat, budget: Budget) -> Verdict {
   }
 
   noun = Function.count.noun
-  if target.is_zero() {
-    return rule_out(noun, target, Range {}, reasons.for_zero(noun))
+  if target.number.is_zero() {
+    return rule_out(noun, target.number, Range {}, reasons.for_zero(noun))
   }
 
   factors = factor_target(noun, target, Range {}, budget.effort)
   var gaps = verdicts.factoring_gaps(factors)
 
   // Any other target is above 1, which is slow to prove without this step.
-  proof target.equals_by_value(one)
-  if target == one {
+  proof target.number.equals_by_value(one)
+  if target.number == one {
     print_total(one)
     if budget.limit == 0 { return conclude(gaps, :stopped_at_limit) }
     Console.print("1 = 1")
     return conclude(gaps, :all_found)
   }
 
-  print_example(find_example(factors, target), gaps.is_empty())
+  print_example(find_example(factors, target.number), gaps.is_empty())
   if budget.limit == 0 { return conclude(gaps, :stopped_at_limit) }
 
   divisors = list_divisors(factors, budget, edit gaps) else return conclude(gaps, :nothing_found)
   Console.print("These are their patterns, for any different primes p1, p2 and so on:")
-  extent = print_patterns(target, divisors, budget.limit)
+  extent = print_patterns(target.number, divisors, budget.limit)
   conclude(gaps, extent)
 }
 
@@ -245,15 +251,16 @@ fn rule_out(noun: Str, target: Nat, range: Range, reason: Str) -> Verdict {
 }
 
 // Also prints the heading, which shows the factors, and the range.
-fn factor_target(noun: Str, target: Nat, range: Range, effort: Effort) -> List<Factor> {
+fn factor_target(noun: Str, target: Product, range: Range, effort: Effort) -> List<Factor> {
   claim numbers.product_value(result.map(factor => factor.power)) == target.value()
   claim if is_fully_factored(result) and decisions_were_right() {
     numbers.is_factorization(result.map(factor => factor.power))
   }
 
-  factors = factoring.factor(target, Means { effort })
+  factors = factoring.factor_product(target.powers, effort)
   factored = product_text(factors.map(factor => factor.power))
-  Console.print(heading(noun, target) + if factored == "{target}" { "" } else { " = {factored}" })
+  ending = if factored == "{target.number}" { "" } else { " = {factored}" }
+  Console.print(heading(noun, target.number) + ending)
   print_bounds(range)
   factors
 }

@@ -4,13 +4,13 @@ part of report
 data Query { function: Function, target: Nat, range: Range }
 
 // With a top to the range, a divisor count has finitely many solutions, so they can be listed.
-pub fn invert_count_in(range: Range, target: Nat, budget: Budget) -> Verdict {
-  spec query = Query { function: :count, target, range }
+pub fn invert_count_in(range: Range, target: Product, budget: Budget) -> Verdict {
+  spec query = Query { function: :count, target: target.number, range }
 
   // Every answer gives exactly the target, lies in the range, and comes with its factorization.
   claim before print_solution(number, powers) {
     range.holds(number.value())
-      and if decisions_were_right() { is_right_answer(:count, target, number, powers) }
+      and if decisions_were_right() { is_right_answer(:count, target.number, number, powers) }
   }
 
   // Every answer appears once, in increasing order.
@@ -38,13 +38,16 @@ pub fn invert_count_in(range: Range, target: Nat, budget: Budget) -> Verdict {
   }
 
   noun = Function.count.noun
-  if target.is_zero() { return rule_out(noun, target, range, reasons.for_zero(noun)) }
+  if target.number.is_zero() {
+    return rule_out(noun, target.number, range, reasons.for_zero(noun))
+  }
 
   // No number has more divisors than its own size, which settles a target that's too big to factor.
   top = range.to else panic("a divisor count's range has a top")
-  if is_less(top, target) and factoring.is_slow_to_factor(target) {
+  if is_less(top, target.number)
+      and target.powers.any(power => factoring.is_slow_to_factor(power.base)) {
     prove every n: Whole { not query.wants(n.value) } by { theory.count_is_small(n.value) }
-    Console.print(heading(noun, target))
+    Console.print(heading(noun, target.number))
     print_bounds(range)
     return conclude([], :none_in_range)
   }
@@ -53,8 +56,9 @@ pub fn invert_count_in(range: Range, target: Nat, budget: Budget) -> Verdict {
   var gaps = verdicts.factoring_gaps(factors)
   if has_too_many_divisors(factors, budget, edit gaps) { return conclude(gaps, :nothing_found) }
 
-  source: Source = :any_primes(Assembler(target, top))
-  extent = print_range(Query { function: :count, target, range }, source, budget, edit gaps)
+  source: Source = :any_primes(Assembler(target.number, top))
+  extent =
+    print_range(Query { function: :count, target: target.number, range }, source, budget, edit gaps)
   conclude(gaps, extent)
 }
 
