@@ -1,0 +1,65 @@
+#!/usr/bin/env python3
+# Tries the built program, $PROGRAM, on the largest products, and holds each run to a few seconds.
+import math
+import os
+import random
+import subprocess
+import sys
+
+sys.set_int_max_str_digits(0)
+
+PRIMES = [n for n in range(2, 20_000) if all(n % d for d in range(2, math.isqrt(n) + 1))]
+
+
+def run(*arguments):
+    command = [os.environ["PROGRAM"], *map(str, arguments)]
+    done = subprocess.run(command, capture_output=True, text=True, timeout=5)
+    assert (done.stderr != "") == (done.returncode == 2), done.stderr
+    return done.returncode, done.stdout.splitlines()
+
+
+def text(powers):
+    return " * ".join(f"{base}^{e}" if e > 1 else f"{base}" for base, e in powers)
+
+
+def value(powers):
+    return math.prod(base**e for base, e in powers)
+
+
+def expect_factors(product, powers):
+    code, lines = run("sum", product, "--max-divisors", 0)
+    assert lines[0] == f"Numbers whose divisor sum is {value(powers)} = {text(powers)}", product[:80]
+    count = math.prod(e + 1 for _, e in powers)
+    assert (code, lines[2:]) == (3, [f"  The target has {count} divisors, which is more than --max-divisors."])
+
+
+# A product gives just what its digits do, wherever those can be factored.
+random.seed(1)
+for _ in range(60):
+    bases = random.choices([1, 2, 4, 6, 15, 1031, 1031 * 65537, 2**31 - 1, 6 * (2**61 - 1), 10**20], k=3)
+    powers = [(base, random.randint(1, 2)) for base in bases]
+    for command in ["totient", "sum", "count"]:
+        options = ["-n", 3, "--max-divisors", 5000]
+        assert run(command, text(powers), *options) == run(command, value(powers), *options), powers
+
+# Dividing these out one prime at a time would take longer than a run is given.
+expect_factors("2^332192", [(2, 332192)])
+expect_factors("10^99999", [(2, 99999), (5, 99999)])
+expect_factors("*".join(["2"] * 60_000), [(2, 60_000)])
+
+# 20000! has 77,338 digits. Its exponents are from Legendre's formula.
+factorial = [(p, sum(20_000 // p**i for i in range(1, 15))) for p in PRIMES]
+expect_factors("*".join(map(str, range(1, 20_001))), factorial)
+expect_factors(text(reversed(factorial)), factorial)
+
+# No effort could find these Mersenne primes again.
+mersenne = [(2**e - 1, 50) for e in [61, 89, 107, 127, 521, 607]]
+expect_factors(text(reversed(mersenne)), mersenne)
+
+code, lines = run("count", 4, "--from", "2*3", "--to", "10^99999", "-n", 1)
+assert (code, lines[1:3]) == (0, [f"Only those from 6 to {10**99999}.", "6 = 2 * 3"])
+
+# What's too large is refused before it's multiplied out.
+for product in ["2^" + "9" * 100_000, "9" * 60_000 + "^99999", "*".join(["10^99999"] * 14_000)]:
+    for arguments in [[product], [6, "--from", product], [6, "--to", product]]:
+        assert run("sum", *arguments) == (2, [])
