@@ -1,4 +1,6 @@
 // Splits a number into primes, as far as the effort allows.
+part proofs/factoring
+
 import big { Nat }
 import ./numbers { Power, is_less, modulo, nat, one }
 import ./primes { Primality }
@@ -34,14 +36,25 @@ pub spec fn are_marked_truly(factors: [Factor]) -> Bool {
   every found in factors { found.primality.is_true_of(found.power.base) }
 }
 
+spec fn Means.is_sound(self) -> Bool {
+  every prime in @known_primes { is_prime(prime.value()) }
+}
+
+// Whether a product is written out in primes. A 1 among them does no harm.
+pub spec fn is_written_out(powers: [Power]) -> Bool {
+  every power in powers { power.base.value() == 1 or is_prime(power.base.value()) }
+}
+
+spec fn have_prime_bases(factors: [Factor]) -> Bool {
+  every found in factors { is_prime(found.power.base.value()) }
+}
+
 // Returns the factors with the smallest base first.
 pub fn factor(n: Nat, means: Means) -> List<Factor> {
   require not n.is_zero()
   claim product_value(result) == n.value()
   claim numbers.is_canonical(result.map(found => found.power))
-  claim if proving.decisions_were_right() and means.known_primes.is_empty() {
-    are_marked_truly(result)
-  }
+  claim if proving.decisions_were_right() and means.is_sound() { are_marked_truly(result) }
 
   var factors = List<Factor>(), rest = copy n
   proof primes.small_primes_are_right()
@@ -54,16 +67,14 @@ pub fn factor(n: Nat, means: Means) -> List<Factor> {
 
   for prime in means.known_primes {
     invariant product_value(factors) * rest.value() == n.value() and are_extracted(factors, rest)
-    invariant if means.known_primes.is_empty() { are_marked_truly(factors) }
+    invariant if means.is_sound() { are_marked_truly(factors) }
 
     if numbers.divides(prime, rest) { extract(edit factors, edit rest, prime, :prime) }
   }
 
   while rest != one {
     invariant product_value(factors) * rest.value() == n.value() and are_extracted(factors, rest)
-    invariant if proving.decisions_were_right() and means.known_primes.is_empty() {
-      are_marked_truly(factors)
-    }
+    invariant if proving.decisions_were_right() and means.is_sound() { are_marked_truly(factors) }
 
     (base, primality) = find_base(rest, means)
     extract(edit factors, edit rest, base, primality)
@@ -75,13 +86,25 @@ pub fn factor(n: Nat, means: Means) -> List<Factor> {
 // Factors a product one base at a time, so that nothing which was written is searched for. Returns
 // the factors with the smallest base first.
 pub fn factor_product(powers: [Power], effort: Effort) -> List<Factor> {
+  claim product_value(result) == numbers.product_value(powers)
+  claim numbers.is_canonical(result.map(found => found.power))
+  claim if proving.decisions_were_right() { are_marked_truly(result) }
+  claim if proving.decisions_were_right() and is_written_out(powers) {
+    every found in result { found.primality is not :not_prime }
+  }
+
   // A small base is always factored in full. A large one may not be, and what's left of it mustn't
   // hide another of the factors, or the divisors would be miscounted.
   small = factor_each(powers.filter(power => not is_large(power.base)), effort)
   var coprime = small.map(found => found.power)
-  for power in powers {
+  for at, power in powers {
+    invariant numbers.product_value(coprime) == product_value(small) * large_part(powers[..at])
+    invariant if is_written_out(powers) { is_written_out(coprime) }
+
     if is_large(power.base) { add_coprime(edit coprime, power) }
   }
+
+  proof parts_make_product(powers)
 
   factor_each(coprime, effort)
 }
@@ -89,50 +112,145 @@ pub fn factor_product(powers: [Power], effort: Effort) -> List<Factor> {
 fn is_large(n: Nat) -> Bool { n.bit_length() > 64 }
 
 fn factor_each(powers: [Power], effort: Effort) -> List<Factor> {
+  require powers.all(power => power.exponent >= 1)
+  claim product_value(result) == numbers.product_value(powers)
+  claim numbers.is_canonical(result.map(found => found.power))
+  claim if proving.decisions_were_right() { are_marked_truly(result) }
+  claim if is_written_out(powers) { have_prime_bases(result) }
+
   var factors = List<Factor>()
-  for power in powers {
+  for at, power in powers {
+    invariant product_value(factors) == numbers.product_value(powers[..at])
+    invariant numbers.is_canonical(factors.map(found => found.power))
+    invariant if proving.decisions_were_right() { are_marked_truly(factors) }
+    invariant if is_written_out(powers) { have_prime_bases(factors) }
+
     // A large prime is proved from the factors of a neighbor, which may be among those before it.
     known_primes = if is_large(power.base) { proved(factors).map(known => known.base) } else { [] }
-    for found in factor(power.base, Means { effort, known_primes }) {
-      raised = Power { ..found.power, exponent: found.power.exponent * power.exponent }
-      merge(edit factors, Factor { power: raised, primality: found.primality })
-    }
+    of_base = factor(power.base, Means { effort, known_primes })
+    proof if is_written_out(powers) { factors_of_prime(of_base) }
+    merge_all(edit factors, of_base, power.exponent)
   }
 
   factors
 }
 
+// Multiplies the factors by the product of `extras` to the power `exponent`.
+fn merge_all(edit factors: List<Factor>, extras: [Factor], exponent: Size) {
+  proved require exponent >= 1 and numbers.is_canonical(extras.map(found => found.power))
+  proved require numbers.is_canonical(factors.map(found => found.power))
+  claim product_value(factors)
+    == product_value(old factors) * big.power(product_value(extras), exponent)
+  claim numbers.is_canonical(factors.map(found => found.power))
+  claim if are_marked_truly(old factors) and are_marked_truly(extras) { are_marked_truly(factors) }
+  claim if have_prime_bases(old factors) and have_prime_bases(extras) { have_prime_bases(factors) }
+
+  proof theory.power_of_one(exponent)
+  for at, extra in extras {
+    invariant product_value(factors)
+      == product_value(old factors) * big.power(product_value(extras[..at]), exponent)
+    invariant numbers.is_canonical(factors.map(found => found.power))
+
+    raised = Power { ..extra.power, exponent: extra.power.exponent * exponent }
+    proof next_raised(extras, at, exponent)
+    merge(edit factors, Factor { power: raised, primality: extra.primality })
+  }
+}
+
 // Multiplies the factors by one more, whose base may be among them already.
 fn merge(edit factors: List<Factor>, take extra: Factor) {
+  proved require numbers.is_canonical(factors.map(found => found.power))
+  proved require extra.power.exponent >= 1 and extra.power.base.value() > 1
+  claim product_value(factors) == product_value(old factors) * (old extra).power.value()
+  claim numbers.is_canonical(factors.map(found => found.power))
+  claim if are_marked_truly(old factors)
+      and (old extra).primality.is_true_of((old extra).power.base) {
+    are_marked_truly(factors)
+  }
+
+  claim if have_prime_bases(old factors) and is_prime((old extra).power.base.value()) {
+    have_prime_bases(factors)
+  }
+
+  spec powers = factors.map(found => found.power)
   at = factors.partition_point(found => is_less(found.power.base, extra.power.base))
   if at < factors.size and factors[at].power.base == extra.power.base {
     factors[at].power.exponent += extra.power.exponent
+    proof higher_exponent(powers, factors.map(found => found.power), at, extra.power)
   } else {
+    proof if at < factors.size { powers[at].base.equals_by_value(extra.power.base) }
+    proof numbers.product_with_one_more(powers, at, extra.power)
+    proof numbers.stays_canonical(powers, at, extra.power)
+    spec expected = powers[..at] + [extra.power] + powers[at..]
     factors.insert(at, extra)
+    prove factors.map(found => found.power) == expected
   }
 }
 
 // Multiplies `powers` by one more. Their bases are in order and share no factor, and any that would
 // are split at their common one.
 fn add_coprime(edit powers: List<Power>, power: Power) {
+  claim numbers.product_value(powers) == numbers.product_value(old powers) * power.value()
+  claim if is_written_out(old powers) and is_written_out([power]) { is_written_out(powers) }
+
   var pending: List<Power> = [power]
-  while pending.pop() is some(next) {
+  loop {
+    invariant numbers.product_value(powers) * numbers.product_value(pending)
+      == numbers.product_value(old powers) * power.value()
+    invariant if is_written_out(old powers) and is_written_out([power]) {
+      is_written_out(powers) and is_written_out(pending)
+    }
+
+    spec (done, left) = (numbers.product_value(powers), numbers.product_value(pending))
+    next = pending.pop() else break
+    prove left == numbers.product_value(pending) * next.value()
+    prove if next.base == one { next.value() == 1 } by { theory.power_of_one(next.exponent) }
     if next.base == one { continue }
     if powers.find_where(other => other.base.gcd(next.base) != one) is some(at) {
-      pending.append(split_common(powers.remove(at), next))
+      proof product_without(powers, at)
+      pieces = split_common(powers.remove(at), next)
+      proof product_of_both(pending, pieces)
+      pending.append(pieces)
+      prove numbers.product_value(powers) * numbers.product_value(pending) == done * left
     } else {
-      powers.insert(powers.partition_point(other => is_less(other.base, next.base)), next)
+      at = powers.partition_point(other => is_less(other.base, next.base))
+      proof numbers.product_with_one_more(powers, at, next)
+      spec expected = powers[..at] + [next] + powers[at..]
+      powers.insert(at, next)
+      prove powers == expected
+      prove numbers.product_value(powers) == done * powers[at].value()
     }
   }
 }
 
 // Returns three powers with the same product: what's left of each, and what their bases share.
 fn split_common(take a: Power, take b: Power) -> List<Power> {
+  claim numbers.product_value(result) == (old a).value() * (old b).value()
+  claim if is_written_out([old a, old b]) { is_written_out(result) }
+
   common = a.base.gcd(b.base)
-  in_a = numbers.divide_out(edit a.base, common)
-  in_b = numbers.divide_out(edit b.base, common)
-  shared = Power { base: common, exponent: in_a * a.exponent + in_b * b.exponent }
-  [a, b, shared]
+  from_a = take_out(edit a, common)
+  from_b = take_out(edit b, common)
+  proof big.exponents_add(common.value(), from_a, from_b)
+  [a, b, Power { base: common, exponent: from_a + from_b }]
+}
+
+// Divides `power` by `divisor` as often as its base allows, and returns how often that was.
+fn take_out(edit power: Power, divisor: Nat) -> Size {
+  claim power.value() * big.power(divisor.value(), result) == (old power).value()
+  claim if is_written_out([old power]) { is_written_out([power]) and is_prime(divisor.value()) }
+
+  times = numbers.divide_out(edit power.base, divisor)
+  if times == 0 { panic("the common factor isn't a divisor") }
+  proof theory.power_of_both(power.base.value(), big.power(divisor.value(), times), power.exponent)
+  proof theory.power_of_power(divisor.value(), times, power.exponent)
+  proof if is_prime((old power).base.value()) {
+    theory.divides_product(power.base.value(), big.power(divisor.value(), times))
+    theory.divisors_of_prime(power.base.value(), (old power).base.value())
+    theory.divisors_of_prime(divisor.value(), (old power).base.value())
+  }
+
+  times * power.exponent
 }
 
 // Returns true if much of `n` is left once its small primes are taken out.

@@ -34,6 +34,10 @@ spec fn have_exponents(terms: [Term]) -> Bool {
   every term in terms { term.exponent.value() > 0 }
 }
 
+spec fn have_same_bases(powers: [Power], terms: [Term]) -> Bool {
+  powers.size == terms.size and every at in 0..terms.size { powers[at].base == terms[at].base }
+}
+
 spec fn are_below(terms: [Term], ceiling: Int) -> Bool {
   product_value(terms) < ceiling and every term in terms { term.value() < ceiling }
 }
@@ -47,7 +51,9 @@ pub fn parse(text: Str) -> Product {
   // A product stands for exactly the number that it multiplies out to, unless it's too large.
   claim if last parse_terms returned some(terms) {
     succeeds == are_below(terms, big.power(10, 100_000))
-      and if succeeds { result.value() == product_value(terms) }
+      and if succeeds {
+        result.value() == product_value(terms) and have_same_bases(result.powers, terms)
+      }
   }
 
   if parse_digits(text) is some(number) {
@@ -80,7 +86,9 @@ fn parse_term(text: Str) -> Term? {
 fn multiply(terms: [Term], ceiling: Nat) -> Product? {
   proved require ceiling.value() > 1 and have_exponents(terms)
   claim (result is not none) == are_below(terms, ceiling.value())
-  claim if result is some(product) { product.value() == product_value(terms) }
+  claim if result is some(product) {
+    product.value() == product_value(terms) and have_same_bases(product.powers, terms)
+  }
 
   // A 0 counts from the start, so that it doesn't matter where it's written.
   has_zero = terms.any(term => term.base.is_zero())
@@ -89,6 +97,7 @@ fn multiply(terms: [Term], ceiling: Nat) -> Product? {
   for at, term in terms {
     invariant numbers.product_value(powers) == product_value(terms[..at])
     invariant number.value() == if has_zero { 0 } else { product_value(terms[..at]) }
+    invariant have_same_bases(powers, terms[..at])
     invariant number.value() < ceiling.value()
     invariant every done in terms[..at] { done.value() < ceiling.value() }
 

@@ -24,7 +24,7 @@ import ./search { Search }
 import ./shortlist { Find }
 import ./smallest { Example }
 import ./theory { Whole, Wholes, is_pattern_for }
-import ./verdicts { Extent, Gap, Verdict }
+import ./verdicts { Extent, Gap, Verdict, has_no_unsplit_factor }
 
 pub type Count = Int where it >= 1
 
@@ -106,6 +106,11 @@ pub fn invert(function: Finite, target: Product, range: Range, budget: Budget) -
     (extent is :stopped_at_limit)
         == (print_solutions returned :stopped_at_limit or print_range returned :stopped_at_limit)
       and budget.could_give(extent)
+  }
+
+  // A target that's written out in primes is never said to have a factor that wasn't split.
+  claim before conclude(gaps, _) {
+    if is_given_in_primes(target) { has_no_unsplit_factor(gaps) }
   }
 
   // It ends with a verdict, unless its output was lost.
@@ -199,6 +204,11 @@ pub fn invert_count(target: Product, budget: Budget) -> Verdict {
       == ((budget.limit == 0 and target.value() > 0) or print_patterns returned :stopped_at_limit)
   }
 
+  // A target that's written out in primes is never said to have a factor that wasn't split.
+  claim before conclude(gaps, _) {
+    if is_given_in_primes(target) { has_no_unsplit_factor(gaps) }
+  }
+
   // It ends with a verdict, unless its output was lost.
   claim if succeeds {
     conclude.calls.size == 1 and last conclude returned verdict and verdict == result
@@ -255,6 +265,10 @@ fn factor_target(noun: Str, target: Product, range: Range, effort: Effort) -> Li
   claim numbers.product_value(result.map(factor => factor.power)) == target.value()
   claim if is_fully_factored(result) and decisions_were_right() {
     numbers.is_factorization(result.map(factor => factor.power))
+  }
+
+  claim if is_given_in_primes(target) {
+    every factor in result { factor.primality is not :not_prime }
   }
 
   factors = factoring.factor_product(target.powers, effort)

@@ -30,6 +30,11 @@ pub fn invert_count_in(range: Range, target: Product, budget: Budget) -> Verdict
   // The option that's blamed is the one that was given.
   claim before conclude(_, extent) { budget.could_give(extent) }
 
+  // A target that's written out in primes is never said to have a factor that wasn't split.
+  claim before conclude(gaps, _) {
+    if is_given_in_primes(target) { has_no_unsplit_factor(gaps) }
+  }
+
   // It ends with a verdict, unless its output was lost.
   claim if succeeds {
     conclude.calls.size == 1 and last conclude returned verdict and verdict == result
@@ -83,6 +88,7 @@ fn print_range(query: Query, take source: Source, budget: Budget, edit gaps: Lis
     gaps.is_empty() == ((old gaps).is_empty() and not met_a_doubt())
   }
 
+  claim if has_no_unsplit_factor(old gaps) { has_no_unsplit_factor(gaps) }
   claim if old source is :candidates(_) { not met_a_doubt() }
   claim if succeeds {
     budget.could_give(result) and result is not :nothing_found

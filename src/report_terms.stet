@@ -5,6 +5,11 @@ spec fn is_fully_factored(factors: [Factor]) -> Bool {
   every factor in factors { factor.primality is :prime }
 }
 
+// Whether the target is written out in primes, and the prime test has made no mistake.
+spec fn is_given_in_primes(target: Product) -> Bool {
+  factoring.is_written_out(target.powers) and decisions_were_right()
+}
+
 // Whether a factor of the target was left in doubt, or its divisors were too many to list.
 spec fn has_gap_in_divisors() -> Bool {
   (last factor_target returned factors and not is_fully_factored(factors))

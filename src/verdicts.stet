@@ -38,8 +38,15 @@ pub fn judge(gaps: [Gap], extent: Extent) -> Verdict {
   }
 }
 
+pub spec fn has_no_unsplit_factor(gaps: [Gap]) -> Bool {
+  every gap in gaps { gap is not :unsplit_factor(_) }
+}
+
 pub fn factoring_gaps(factors: [Factor]) -> List<Gap> {
   claim result.is_empty() == every factor in factors { factor.primality is :prime }
+  claim if every factor in factors { factor.primality is not :not_prime } {
+    has_no_unsplit_factor(result)
+  }
 
   var gaps = List<Gap>()
   for factor in factors {

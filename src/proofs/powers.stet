@@ -25,6 +25,20 @@ pub proof fn power_of_power(base: Int, inner: Int, outer: Int) {
   }
 }
 
+pub proof fn power_of_one(e: Int) {
+  decreases e
+  claim big.power(1, e) == 1
+
+  if e > 0 { power_of_one(e - 1) }
+}
+
+pub proof fn power_of_both(a: Int, b: Int, e: Int) {
+  decreases e
+  claim big.power(a * b, e) == big.power(a, e) * big.power(b, e)
+
+  if e > 0 { power_of_both(a, b, e - 1) }
+}
+
 // The curve of x^e never falls below its tangent at `near`.
 pub proof fn above_tangent(x: Int, near: Int, e: Int) {
   require x >= 0, near > 0, e >= 1
