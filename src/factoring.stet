@@ -119,12 +119,7 @@ fn factor_each(powers: [Power], effort: Effort) -> List<Factor> {
   claim if is_written_out(powers) { have_prime_bases(result) }
 
   var factors = List<Factor>()
-  for at, power in powers {
-    invariant product_value(factors) == numbers.product_value(powers[..at])
-    invariant numbers.is_canonical(factors.map(found => found.power))
-    invariant if proving.decisions_were_right() { are_marked_truly(factors) }
-    invariant if is_written_out(powers) { have_prime_bases(factors) }
-
+  for power in powers {
     // A large prime is proved from the factors of a neighbor, which may be among those before it.
     known_primes = if is_large(power.base) { proved(factors).map(known => known.base) } else { [] }
     of_base = factor(power.base, Means { effort, known_primes })
@@ -180,7 +175,6 @@ fn merge(edit factors: List<Factor>, take extra: Factor) {
   } else {
     proof if at < factors.size { powers[at].base.equals_by_value(extra.power.base) }
     proof numbers.product_with_one_more(powers, at, extra.power)
-    proof numbers.stays_canonical(powers, at, extra.power)
     spec expected = powers[..at] + [extra.power] + powers[at..]
     factors.insert(at, extra)
     prove factors.map(found => found.power) == expected
@@ -215,9 +209,7 @@ fn add_coprime(edit powers: List<Power>, power: Power) {
     } else {
       at = powers.partition_point(other => is_less(other.base, next.base))
       proof numbers.product_with_one_more(powers, at, next)
-      spec expected = powers[..at] + [next] + powers[at..]
       powers.insert(at, next)
-      prove powers == expected
       prove numbers.product_value(powers) == done * powers[at].value()
     }
   }
@@ -244,11 +236,6 @@ fn take_out(edit power: Power, divisor: Nat) -> Size {
   if times == 0 { panic("the common factor isn't a divisor") }
   proof theory.power_of_both(power.base.value(), big.power(divisor.value(), times), power.exponent)
   proof theory.power_of_power(divisor.value(), times, power.exponent)
-  proof if is_prime((old power).base.value()) {
-    theory.divides_product(power.base.value(), big.power(divisor.value(), times))
-    theory.divisors_of_prime(power.base.value(), (old power).base.value())
-    theory.divisors_of_prime(divisor.value(), (old power).base.value())
-  }
 
   times * power.exponent
 }

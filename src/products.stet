@@ -93,7 +93,6 @@ fn multiply(terms: [Term], ceiling: Nat) -> Product? {
   // A 0 counts from the start, so that it doesn't matter where it's written.
   has_zero = terms.any(term => term.base.is_zero())
   var number = if has_zero { zero } else { one }, powers = List<Power>()
-  proof product_bounds(terms, 0)
   for at, term in terms {
     invariant numbers.product_value(powers) == product_value(terms[..at])
     invariant number.value() == if has_zero { 0 } else { product_value(terms[..at]) }

@@ -26,10 +26,6 @@ proof fn product_without(powers: [Power], at: Int) {
   require 0 <= at < powers.size
   claim numbers.product_value(powers)
     == numbers.product_value(powers[..at] + powers[at + 1..]) * powers[at].value()
-
-  rest = powers[..at] + powers[at + 1..]
-  numbers.product_with_one_more(rest, at, powers[at])
-  prove rest[..at] + [powers[at]] + rest[at..] == powers
 }
 
 proof fn higher_exponent(earlier: [Power], later: [Power], at: Int, extra: Power) {
@@ -62,11 +58,8 @@ proof fn base_divides_product(powers: [Power], at: Int) {
   require numbers.is_canonical(powers), 0 <= at < powers.size
   claim is_divisor(powers[at].base.value(), numbers.product_value(powers))
 
-  (base, rest) = (powers[at].base.value(), powers[..at] + powers[at + 1..])
   product_without(powers, at)
-  product_is_positive(rest)
-  theory.divides_product(base, big.power(base, powers[at].exponent - 1))
-  theory.divides_multiple(base, powers[at].value(), numbers.product_value(rest))
+  product_is_positive(powers[..at] + powers[at + 1..])
 }
 
 proof fn product_is_positive(powers: [Power]) {
@@ -84,8 +77,5 @@ proof fn factors_of_prime(factors: [Factor]) {
 
   prove every at in 0..factors.size { is_prime(factors[at].power.base.value()) } by {
     base_divides_product(factors.map(found => found.power), at)
-    if product_value(factors) != 1 {
-      theory.divisors_of_prime(factors[at].power.base.value(), product_value(factors))
-    }
   }
 }

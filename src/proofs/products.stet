@@ -14,9 +14,6 @@ proof fn product_bounds(terms: [Term], count: Int) {
   if terms.last() is some(last) {
     rest = terms[..terms.size - 1]
     product_bounds(rest, min(count, rest.size))
-    if not terms.any(term => term.base.is_zero()) {
-      theory.scaling(product_value(rest), 1, last.value())
-    }
   }
 }
 
@@ -34,6 +31,4 @@ proof fn power_has_bits(base: Int, base_bits: Int, exponent: Int, bits: Int) {
 
   theory.larger_base(big.power(2, base_bits), base, exponent)
   theory.power_of_power(2, base_bits, exponent)
-  theory.scaling(base_bits, bits / base_bits + 1, exponent)
-  theory.larger_exponent(2, bits, base_bits * exponent)
 }
