@@ -59,6 +59,16 @@ Only those up to 1000000000.
 999999996 = 2^2 * 3 * 83333333
 Smaller solutions are left out because of --last.
 
+$ out/preimage count '3*2^2' --from '2^3 * 3^2' --to 10^2
+Numbers whose divisor count is 12 = 2^2 * 3
+Only those from 72 to 100.
+72 = 2^3 * 3^2
+84 = 2^2 * 3 * 7
+90 = 2 * 3^2 * 5
+96 = 2^5 * 3
+Found 4 solutions in the range.
+The list is complete.
+
 $ out/preimage totient 4 | grep '^[0-9]' | cut -d' ' -f1
 5
 8
@@ -66,9 +76,17 @@ $ out/preimage totient 4 | grep '^[0-9]' | cut -d' ' -f1
 12
 ```
 
+A target, `--from` or `--to` is in digits, or is a product such as `'2^8 * 3^4 * 5'` or `10^18`.
+Quote a product, so that the shell passes it as one argument. Its factors may come in any order and
+needn't be prime, and an exponent is at least 1. A product or a power may have up to 100,000 digits,
+while plain digits have no limit. The other options take digits alone.
+
+A target that's a product is factored one written number at a time. So write out its large primes
+if you know them, and they won't have to be found. One above 2^64 still has to be proved prime.
+
 | Option | What it does |
 |-|-|
-| `--from A`, `--to B` | Keeps the solutions with A ≤ n ≤ B. Either one makes a range, and a bound can have any number of digits. With a range, `count` lists numbers in place of patterns, and it needs `--to`. |
+| `--from A`, `--to B` | Keeps the solutions with A ≤ n ≤ B. Either one makes a range, and a bound in plain digits can have any number of them. With a range, `count` lists numbers in place of patterns, and it needs `--to`. |
 | `-n N`, `--limit N` | Prints only the first N solutions or patterns. With 0, you get just the number of solutions, or for `count` with no range the smallest example. |
 | `--last N` | Prints only the N largest solutions, still in increasing order. N is at least 1. It can't be used with `--limit`, and for `count` it needs `--to`. |
 | `--effort N` | Sets how hard to try to split or prove each number above 2^64, in units of about 0.1 s. The default is 10. |
@@ -118,7 +136,8 @@ These kinds take longer:
 The claims are about the definitions in src/theory.stet, which count and add up divisors and count
 the numbers that share no factor. The textbook formulas are proved from those. The main claims are
 on `invert` and `invert_count` in src/report.stet, and on `invert_count_in` in
-src/report_ranges.stet. Most of the lemmas are in src/proofs/.
+src/report_ranges.stet. Those on reading a product are on `parse` in src/products.stet. Most of the
+lemmas are in src/proofs/.
 
 **Taken on trust.** The proofs about answers assume that the prime test was right each time that it
 called a number prime or composite in that run. Below 2^64 that's a Miller-Rabin test that has no
@@ -144,6 +163,10 @@ prime by Miller-Rabin alone, and that the factors for a theorem multiply to an F
   0 or the search had another.
 - The factors that are found for a target multiply to it. If they're all prime, the number of
   divisors that's compared with `--max-divisors` is right.
+- Once a product's bases and exponents are read, it stands for exactly the number that they multiply
+  out to. It's refused as too large just if that number, or one of its factors, has more than
+  100,000 digits. Plain digits are never refused as too large, and stand for their own value.
+- If every base that's written in a target is a prime or 1, no factor of it is left unsplit.
 
 **Checked on every run.** The program stops if one of these checks fails. What each one guarantees
 is proved, but that they never fail is only tested.
@@ -164,8 +187,10 @@ is proved, but that they never fail is only tested.
 - That branches get resolved. The claims would allow leaving any number in doubt.
 - The lines of a reason for no solution, which are compared with the definitions for small targets,
   and the lines that say which branches are unresolved.
-- Reading the command line, the exit code for each verdict, and how the range, totals, factors,
-  patterns and the example are written out.
+- Reading the command line, including a product's bases and exponents, the exit code for each
+  verdict, and how the range, totals, factors, patterns and the example are written out.
+- That a written prime also splits any composite that's written beside it, and that numbers which
+  share a factor are split at it.
 - That no other line of the output looks like an answer.
 - That a run stops, and says so, within a thousand answers of losing any output.
 - That a run ends, and how much time and memory it takes.
