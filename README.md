@@ -139,41 +139,44 @@ on `invert` and `invert_count` in src/report.stet, and on `invert_count_in` in
 src/report_ranges.stet. Those on reading a product are on `parse` in src/products.stet. Most of the
 lemmas are in src/proofs/.
 
-**Taken on trust.** The proofs about answers assume that the prime test was right each time that it
-called a number prime or composite in that run. Below 2^64 that's a Miller-Rabin test that has no
-exceptions there, and above it Pocklington's or Morrison's theorem. Those results aren't proved
-here, and the arithmetic of the tests is only tested. It's proved that no larger number is called
-prime by Miller-Rabin alone, and that the factors for a theorem multiply to an F with (F - 1)^2 > n.
+**Taken on trust.** The proofs assume that the prime test was right each time that it called a
+number prime or composite in that run. Below 2^64 that's a Miller-Rabin test that has no exceptions
+there, and above it Pocklington's or Morrison's theorem. Those results aren't proved here, and the
+arithmetic of the tests is only tested. It's proved that no larger number n is called prime by
+Miller-Rabin alone, and that enough of n - 1 or n + 1 has been factored before a theorem is used.
 
-**Proved**
-- If it says that there's no solution, then there is none.
-- With every branch resolved, no prime power that could contribute is overlooked, and there are no
-  more solutions than it says that it found.
-- A range that's called complete has every solution in it, and one that's called empty has none.
-- With every branch resolved, the number that it says it found in a range is exact.
-- With every branch resolved, a list that `--last N` cuts has just the N largest solutions in the
-  range, and a range that `--limit N` cuts has just the N smallest. Some really were left out.
-- A list of patterns that's called complete has every pattern, and every number with that divisor
+**Proved, when every branch is resolved**
+- If it says that there's no solution, or none in the range, then there is none.
+- For a totient or a divisor sum, no prime power that could contribute is overlooked, and the total
+  that it gives is never too low.
+- If a range's list is called complete, none of the range's solutions is missing from it.
+- The total that it gives for a range is exact.
+- If `--last N` cuts a list, you get just the N largest solutions in the range. If `--limit N` cuts a
+  range's list, you get just the N smallest. In both cases, some really were left out.
+- If a list of patterns is called complete, it has every pattern, and every number with that divisor
   count fits one of them.
 - No number below the example that's called the smallest has that divisor count.
-- A list is called complete only if it ran to its end. The verdict is "unresolved" exactly when a
-  factor or a candidate was left in doubt, or the divisors were counted and were too many. Each
-  verdict gets its own closing words.
-- `--limit N` and `--last N` list at most N answers. With no range, `--limit` is blamed only if N is
-  0 or the search had another.
+
+**Proved for every run**
+- A list is called complete only if it ran to its end.
+- A run is called unresolved exactly when a factor or a possible prime was left in doubt, or the
+  target was found to have too many divisors. The closing lines match the verdict.
+- `--limit N` and `--last N` list at most N solutions or patterns. With no range, it says that
+  `--limit` stopped the list only if N is 0 or the search had another answer.
 - The factors that are found for a target multiply to it. If they're all prime, the number of
   divisors that's compared with `--max-divisors` is right.
 - Once a product's bases and exponents are read, it stands for exactly the number that they multiply
-  out to. It's refused as too large just if that number, or one of its factors, has more than
-  100,000 digits. Plain digits are never refused as too large, and stand for their own value.
-- If every base that's written in a target is a prime or 1, no factor of it is left unsplit.
+  out to. It's refused as too large exactly when that number, or one of its powers, has more than
+  100,000 digits. Plain digits are read exactly, however many there are.
+- If you write a target as a product of primes, it never says that a factor wasn't split. It may
+  still fail to prove that one above 2^64 is prime, and then the run is unresolved.
 
 **Checked on every run.** The program stops if one of these checks fails. What each one guarantees
 is proved, but that they never fail is only tested.
 - A solution is checked before it's printed. It then gives exactly the target, lies in the range, is
   above all those before it, and comes with different primes whose powers multiply to it.
-- With no range, a finished list of solutions has to be as long as the count. So one that's called
-  complete has every solution, though the search that lists them isn't proved.
+- With no range, a finished list of solutions has to be as long as the total above it. So one that's
+  called complete has every solution, though the search that lists them isn't proved.
 - A pattern is checked before it's printed. It then gives the target for any different primes, has
   its largest exponent first, and comes after all those before it, so it comes once.
 - The smallest example is checked to have the target as its divisor count.
