@@ -48,3 +48,38 @@ These follow from gaps that README.md or NOTES.md names, so they aren't counted 
    `count 4 --to 10^30 --last 1` passed 4 GB in 82 s with no answer. Nothing in the run warns of it.
 4. **README.md's pipeline cuts an example that's too long for digits.** `count 2^10000 -n 0 |
    grep '^[0-9]' | cut -d' ' -f1` prints `2^31`, which is only the example's first factor.
+
+## 2027-01-09, a second review, at df19761
+No new bug was found. The code hasn't changed since the review above, so its bug is still open.
+
+### What was tried
+- 1,234 ranges of 1,023 to 349,186 solutions, with `--limit` and `--last` on and beside the sizes at
+  which a listing starts a new batch. Counts were compared with a sieve, and totients and sums with
+  the program's own list for no range.
+- 3,000 targets made from a known answer, with powers of primes on both sides of 1,024, 2^32 and
+  2^64, at effort 0 and 1. No resolved run missed its answer, and every printed solution was right.
+- 2,468 targets below 2^110 against a separate count: the total for 1,008, and the prime powers and
+  dead ends in the reason for 1,460. Printed factors were fed back in as targets and as bounds.
+- The first 1,000 up to 10^18 for all 2,501 divisor counts that occur there (0.2 s at most), the
+  same up to 10^30 for 300 counts, and about 100 other large commands, most timed four at a time.
+- A terminal, a slow reader on a non-blocking pipe, a limit on file size, interrupted runs, and
+  repeated, misplaced or oddly written options. `-n +2` and `-n -0` are accepted, and do no harm.
+
+### For the owner to decide
+These follow from gaps that README.md or NOTES.md names, or could be wanted, so they aren't counted
+as bugs.
+1. **The first answer for a round target can fill the memory.** `totient 10^500 -n 1` took 59 s and
+   3.5 GB. `totient 10^1000 -n 1` passed 12 GB after 7 minutes with no answer, and was stopped there.
+   It has half the divisors that `--max-divisors` allows. Unlike those in the first review's item 1,
+   they'd fit in under 1 GB. For such a run README.md warns only of time. Should it give up sooner?
+2. **A range that's plainly empty costs as much as any other.** `totient 15511210043330985984000000
+   --to 10^18` took 73 s and 6.4 GB to say that there's no solution in the range. The target is 25!,
+   which is above the bound, and no number is below its own totient. Should that be quicker?
+3. **A right and full answer can get exit code 3.** `count 2 --from 10^39 --to 10^40 -n 2` prints the
+   two smallest primes there, both proved. It then says "Answers may be missing", because the third,
+   10^39 + 81, wasn't proved. NOTES.md has this rule, but a script would throw the answer away.
+4. **A slow list is held back when it goes to a pipe or a file.** `count 2 --from 10^60 --to 10^61 |
+   head -3` took 51 s, though a terminal shows those lines in 2 s. Interrupting such a run loses
+   what's held. From 10^40, a terminal had 44 solutions after 6 s, and a pipe got none.
+5. **`--limit` doesn't shorten a reason for no solution.** `totient` of the product of the primes up
+   to 71, with `-n 1`, prints 88,056 lines (4 MB). Is a reason that long of use?
