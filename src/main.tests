@@ -146,6 +146,20 @@ test "the divisors aren't counted exactly while a factor is unsplit" with scenar
     """)
 }
 
+test "a target whose divisors are too long to hold is given up on" with scenarios {
+  target = nat(2).pow(333)
+  expect_output("sum 2^333 --max-divisors 337 -n 0", 3, """
+    Numbers whose divisor sum is {target} = 2^333
+    Answers may be missing, because not every branch was resolved:
+      The target has 334 divisors of up to 101 digits, which is more than --max-divisors allows.
+    """)
+  expect_output("totient 2^333 --max-divisors 338 -n 0", 0, """
+    Numbers whose totient is {target} = 2^333
+    Found 32 solutions.
+    The list stops here because of --limit.
+    """)
+}
+
 type Exponent = Int where 0 <= it <= 2
 
 // With no effort, a product of these can't be split, and the last can't be proved prime.
