@@ -160,6 +160,30 @@ test "a target whose divisors are too long to hold is given up on" with scenario
     """)
 }
 
+type LongExponent = Int where 1 <= it <= 700
+
+test "a target is given up on just when it's over a limit" (twos: LongExponent, fives: Exponent)
+    with scenarios {
+  count = (twos + 1) * (fives + 1)
+  digits = nat(2).pow(twos).mul(nat(5).pow(fives)).decimal().size
+  max_divisors = each(count, (count * digits).ceil_div(100)) - each(0, 1)
+  command = each("totient", "sum", "count")
+  reason = if count > max_divisors {
+    "  The target has {count} divisors, which is more than --max-divisors."
+  } else if command != "count" and count * digits > 100 * max_divisors {
+    "  The target has {count} divisors of up to {digits} digits, which is more than --max-divisors allows."
+  } else {
+    none
+  }
+
+  scenarios.run(main, autostart: false, () => {
+    target = "2^{twos}*{Int(5).pow(fives)}"
+    result = run_command("{command} '{target}' -n 1 --max-divisors {max_divisors}")
+    expect result.stdout.lines().first_where(line => line.contains("--max-divisors")) == reason
+    expect reason is none or result.exit_code == 3
+  })
+}
+
 type Exponent = Int where 0 <= it <= 2
 
 // With no effort, a product of these can't be split, and the last can't be proved prime.

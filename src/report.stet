@@ -82,6 +82,13 @@ pub fn invert(function: Finite, target: Product, range: Range, budget: Budget) -
       }
   }
 
+  // It holds no more divisors than --max-divisors, and no more than 100 digits for each of those.
+  claim before Divisors.new(powers) {
+    count = divisors.count(powers).value()
+    count <= budget.max_divisors
+      and count * decimal(numbers.product_value(powers)).size <= 100 * budget.max_divisors
+  }
+
   // A final verdict has a reason that needs no search, or a search with every branch resolved.
   claim if succeeds and result.is_final() {
     reasons.at_a_glance returned some(_)
