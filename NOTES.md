@@ -35,6 +35,7 @@
 - A smallest example of more than 10,000 digits, such as 2^1000000006, is shown only as a product.
 - While a factor of a divisor count is in doubt, the example is only "the smallest that was found".
 - While a factor of the target is in doubt, it's said to have "at least" so many divisors.
+- A target that's over both of the limits of `--max-divisors` is only said to have too many divisors.
 - Lost output gives exit code 101, whatever the verdict. A closed pipe, as after `| head`, ends the
   run quietly with 141.
 - A `--limit` or `--last` that leaves nothing out doesn't stop a list from being called complete.

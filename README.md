@@ -90,7 +90,7 @@ if you know them, and they won't have to be found. One above 2^64 still has to b
 | `-n N`, `--limit N` | Prints only the first N solutions or patterns. With 0, you get just the number of solutions, or for `count` with no range the smallest example. |
 | `--last N` | Prints only the N largest solutions, still in increasing order. N is at least 1. It can't be used with `--limit`, and for `count` it needs `--to`. |
 | `--effort N` | Sets how hard to try to split or prove each number above 2^64, in units of about 0.1 s. The default is 10. |
-| `--max-divisors N` | Gives up on a target with more divisors than this, since they're all held in memory. The default is 2,000,000. |
+| `--max-divisors N` | Gives up on a target with more divisors than this, since they're all held in memory. The default is 2,000,000. `totient` and `sum` also give up when the target's divisors times its decimal digits exceed 100 times N. |
 
 | Exit code | Meaning |
 |-|-|
@@ -101,10 +101,12 @@ if you know them, and they won't have to be found. One above 2^64 still has to b
 | 101 | Output was lost, as on a full disk, or one of the checks below failed. Standard error says which. |
 
 A branch is unresolved if a factor of the target can't be split, if a large prime can't be proved
-prime, or if the target has too many divisors. No answer rests on a prime that's merely probable.
+prime, or if the target is more than `--max-divisors` allows. No answer rests on a prime that's merely
+probable.
 
 The first answers for a target below 2^64 take a few seconds at most, as do those for 10^100. Time
-grows with the target's divisors, so 25! takes about 80 s. Three other things can be costly:
+grows with the target's divisors, so 25! takes about 80 s. Four other things can be costly:
+- A run that's within `--max-divisors` can still take gigabytes. `totient 10^500 -n 1` takes 3.5 GB.
 - A list of solutions takes memory as it goes. The 16 million whose totient is 16! take 45 s and
   1 GB, and the first 4 million for 20! take 1.4 GB. So give a longer list a `--limit`.
 - `--effort` is for each number, and not for the run. A target with an unresolved factor and many
@@ -160,7 +162,9 @@ Miller-Rabin alone, and that enough of n - 1 or n + 1 has been factored before a
 **Proved for every run**
 - A list is called complete only if it ran to its end.
 - A run is called unresolved exactly when a factor or a possible prime was left in doubt, or the
-  target was found to have too many divisors. The closing lines match the verdict.
+  target was found to be more than `--max-divisors` allows. The closing lines match the verdict.
+- For a totient or a divisor sum, the divisors are listed only if they're within both of the limits
+  that `--max-divisors` sets.
 - `--limit N` and `--last N` list at most N solutions or patterns. With no range, it says that
   `--limit` stopped the list only if N is 0 or the search had another answer.
 - The factors that are found for a target multiply to it. If they're all prime, the number of

@@ -10,6 +10,7 @@ import ./verdicts { Verdict }
 
 // Finds every integer with a given totient, divisor sum or divisor count.
 // TARGET, A and B are in digits, or are products such as '2^8 * 3^4 * 5' or 10^18.
+// totient and sum give up if TARGET's divisors times its digits exceed 100 times --max-divisors.
 data Options {
   from: Text?,                     // print only the solutions that are at least A
   to: Text?,                       // print only the solutions that are at most B

@@ -1,4 +1,5 @@
 // These tests run the real main on a simulated machine.
+import big { Nat }
 import system { FakeEnv, FakeLog }
 import server/scenarios { CommandResult, run_command }
 import ./model
@@ -160,6 +161,24 @@ test "a target whose divisors are too long to hold is given up on" with scenario
     """)
 }
 
+test "long divisors aren't counted exactly while a factor is unsplit" with scenarios {
+  unsplit = model.parse("18446744073709551617")
+  expect_output("totient '2^300 * {unsplit}' --effort 0 --max-divisors 602", 3, """
+    Numbers whose totient is {unsplit.shl(300)} = 2^300 * {unsplit}
+    Answers may be missing, because not every branch was resolved:
+      The target's factor {unsplit} is composite, but wasn't split. A higher --effort may help.
+      The target has at least 602 divisors of up to 110 digits, which is more than --max-divisors allows.
+    """)
+}
+
+test "the default limit rules out a target that would fill the memory" with scenarios {
+  expect_output("totient 10^1000 -n 1", 3, """
+    Numbers whose totient is {nat(10).pow(1000)} = 2^1000 * 5^1000
+    Answers may be missing, because not every branch was resolved:
+      The target has 1002001 divisors of up to 1001 digits, which is more than --max-divisors allows.
+    """)
+}
+
 type LongExponent = Int where 1 <= it <= 700
 
 test "a target is given up on just when it's over a limit" (twos: LongExponent, fives: Exponent)
@@ -189,6 +208,16 @@ type Exponent = Int where 0 <= it <= 2
 // With no effort, a product of these can't be split, and the last can't be proved prime.
 const large_primes: List<Text> = ["4294967311", "67280421310721", "1000000000000000000000000000057"]
 
+// Whether `count` divisors are over the limit that `line` names.
+fn is_over(count: Int, line: Str, target: Nat, max_divisors: Int) -> Bool {
+  digits = target.decimal().size
+  if line.contains("of up to {digits} digits") {
+    count <= max_divisors and count * digits > 100 * max_divisors
+  } else {
+    count > max_divisors
+  }
+}
+
 test "what's said of an unresolved target is true" (
   small: u8,
   exponents: [Exponent; 3],
@@ -205,10 +234,11 @@ test "what's said of an unresolved target is true" (
     result = run_command("{command} {target} -n 1 --effort 0 --max-divisors {max_divisors}")
     for line in result.stdout.lines() {
       match line.words().list()[..] {
-        ["The", "target", "has", "at", "least", n, ..] =>
-          expect n.to_int() is some(least) and max_divisors < least <= divisor_count
+        ["The", "target", "has", "at", "least", n, ..] => expect n.to_int() is some(least)
+          and least <= divisor_count
+          and is_over(least, line, target, max_divisors)
         ["The", "target", "has", n, ..] =>
-          expect n.to_int() == divisor_count and max_divisors < divisor_count
+          expect n.to_int() == divisor_count and is_over(divisor_count, line, target, max_divisors)
         ["The", "target's", "factor", n, "is", kind, ..] => {
           expect numbers.divides(model.parse(n), target)
           expect kind == if large_primes.has(n) { "probably" } else { "composite," }

@@ -31,6 +31,9 @@ pub type Count = Int where it >= 1
 pub data Budget { limit: Size?, last: Count?, effort: Effort, max_divisors: Size }
   where limit is none or last is none
 
+// A totient or a divisor sum may have this many digits for each divisor that the budget allows.
+const digits_per_divisor = 100
+
 // A list can be all but endless, so it's flushed this often, to find out if it's being lost.
 const answers_per_flush = 1000
 
@@ -133,8 +136,12 @@ pub fn invert(function: Finite, target: Product, range: Range, budget: Budget) -
 
   factors = factor_target(function.noun, target, range, budget.effort)
   var gaps = verdicts.factoring_gaps(factors)
-  divisors = list_divisors(factors, budget, edit gaps) else return conclude(gaps, :nothing_found)
+  if has_too_many_divisors(factors, budget, edit gaps)
+      or has_too_many_digits(target.number, factors, budget, edit gaps) {
+    return conclude(gaps, :nothing_found)
+  }
 
+  divisors = Divisors(factors.map(factor => factor.power))
   known_primes = factoring.proved(factors).map(power => power.base)
   found = candidates.find(function, divisors, Means { effort: budget.effort, known_primes })
   for number in found.unproved { gaps.push(:unproved_candidate(number)) }
@@ -314,6 +321,32 @@ fn has_too_many_divisors(factors: [Factor], budget: Budget, edit gaps: List<Gap>
   count = divisors.count(factors.map(factor => factor.power))
   if not is_less(nat(budget.max_divisors), count) { return false }
   gaps.push(:too_many_divisors(count, factors.all(factor => factor.primality is :prime)))
+  true
+}
+
+fn has_too_many_digits(
+  target: Nat,
+  factors: [Factor],
+  budget: Budget,
+  edit gaps: List<Gap>,
+) -> Bool {
+  spec divisor_count = divisors.count(factors.map(factor => factor.power))
+  spec length = decimal(target.value()).size
+  claim result == (divisor_count.value() * length > 100 * budget.max_divisors)
+  claim gaps
+    == if result {
+      old gaps + [:too_many_digits(divisor_count, is_fully_factored(factors), length)]
+    } else {
+      old gaps
+    }
+
+  count = divisors.count(factors.map(factor => factor.power))
+  digits = target.decimal().size
+  if not is_less(nat(digits_per_divisor * budget.max_divisors), count.mul(nat(digits))) {
+    return false
+  }
+
+  gaps.push(:too_many_digits(count, factors.all(factor => factor.primality is :prime), digits))
   true
 }
 

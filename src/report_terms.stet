@@ -10,10 +10,12 @@ spec fn is_given_in_primes(target: Product) -> Bool {
   factoring.is_written_out(target.powers) and decisions_were_right()
 }
 
-// Whether a factor of the target was left in doubt, or its divisors were too many to list.
+// Whether a factor of the target was left in doubt, or its divisors were too many or too long to
+// list.
 spec fn has_gap_in_divisors() -> Bool {
   (last factor_target returned factors and not is_fully_factored(factors))
     or has_too_many_divisors returned true
+    or has_too_many_digits returned true
 }
 
 spec fn is_right_answer(function: Function, target: Nat, number: Nat, powers: [Power]) -> Bool {

@@ -8,6 +8,7 @@ pub type Gap =
   | unproved_factor(Nat)
   | unproved_candidate(Nat)
   | too_many_divisors(count: Nat, is_exact: Bool)  // A factor that's in doubt may hide more.
+  | too_many_digits(count: Nat, is_exact: Bool, digits: Size)  // The longest has `digits`.
 
 // How far a list was printed.
 pub type Extent = nothing_found | none_in_range | all_found | stopped_at_limit | only_last
@@ -96,9 +97,15 @@ fn gap_text(gap: Gap) -> Text {
     :unsplit_factor(n) => "The target's factor {n} is composite, but wasn't split. {advice}"
     :unproved_factor(n) => "The target's factor {n} is probably prime, but wasn't proved. {advice}"
     :unproved_candidate(n) => "The candidate {n} is probably prime, but wasn't proved. {advice}"
-    :too_many_divisors(count, is_exact) => {
-      qualifier = if is_exact { "" } else { "at least " }
-      "The target has {qualifier}{count} divisors, which is more than --max-divisors."
+    :too_many_divisors(count, is_exact) =>
+      "The target has {divisors_text(count, is_exact)}, which is more than --max-divisors."
+    :too_many_digits(count, is_exact, digits) => {
+      divisors = "{divisors_text(count, is_exact)} of up to {digits} digits"
+      "The target has {divisors}, which is more than --max-divisors allows."
     }
   }
+}
+
+fn divisors_text(count: Nat, is_exact: Bool) -> Text {
+  if is_exact { "{count} divisors" } else { "at least {count} divisors" }
 }

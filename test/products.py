@@ -47,6 +47,13 @@ expect_factors("2^332192", [(2, 332192)])
 expect_factors("10^99999", [(2, 99999), (5, 99999)])
 expect_factors("*".join(["2"] * 60_000), [(2, 60_000)])
 
+# These are within --max-divisors, but their divisors alone would take gigabytes.
+for function in ["totient", "sum"]:
+    for powers in [[(2, 332000)], [(2, 300000), (3, 5)]]:
+        code, lines = run(function, text(powers), "-n", 1)
+        divisors = f"{math.prod(e + 1 for _, e in powers)} divisors of up to {len(str(value(powers)))} digits"
+        assert (code, lines[2:]) == (3, [f"  The target has {divisors}, which is more than --max-divisors allows."])
+
 # 20000! has 77,338 digits. Its exponents are from Legendre's formula.
 factorial = [(p, sum(20_000 // p**i for i in range(1, 15))) for p in PRIMES]
 expect_factors("*".join(map(str, range(1, 20_001))), factorial)

@@ -21,6 +21,7 @@ expect_text() {
 expect_exit 0 --help
 expect_text out usage
 expect_text out '2^8 * 3^4 * 5'
+expect_text out '100 times --max-divisors'
 
 expect_exit 0 totient 4
 grep '^[0-9]' out | cut -d' ' -f1 | tr '\n' ' ' > numbers
