@@ -263,6 +263,18 @@ test "a divisor count has patterns and a smallest example" with scenarios {
     """)
 }
 
+test "an example that's too long for digits is one word" with scenarios {
+  expect_output("count 2000000014", 0, """
+    Numbers whose divisor count is 2000000014 = 2 * 1000000007
+    There are infinitely many. The smallest is:
+    2^1000000006*3
+    These are their patterns, for any different primes p1, p2 and so on:
+    p1^1000000006 * p2
+    p1^2000000013
+    The list is complete.
+    """)
+}
+
 test "the counts 0 and 1 have finite answers" with scenarios {
   expect_output("count 1", 0, """
     Numbers whose divisor count is 1
