@@ -2,8 +2,10 @@
 import big { Nat }
 import system { FakeEnv, FakeLog }
 import server/scenarios { CommandResult, run_command }
+import ./factoring { Means }
+import ./functions { Function }
 import ./model
-import ./numbers { nat }
+import ./numbers { Power, nat }
 
 fn expect_output(arguments: Str, exit_code: u8, lines: Str) {
   scenarios.run(main, autostart: false, () => {
@@ -273,6 +275,49 @@ test "an example that's too long for digits is one word" with scenarios {
     p1^2000000013
     The list is complete.
     """)
+}
+
+// Reads a word that's in digits, or is a product of powers with no spaces. Its primes are small.
+fn factors_of_word(word: Str) -> List<Power> {
+  if not word.contains("^") {
+    return factoring.proved(factoring.factor(parse_long(word), Means { effort: 0 }))
+  }
+
+  word.split('*').map(term => {
+    (base, exponent) = term.cut('^')
+    Power {
+      base: model.parse(base),
+      exponent: (exponent else "1").to_int() else panic("no exponent"),
+    }
+  })
+}
+
+fn parse_long(digits: Str) -> Nat {
+  Nat.parse_decimal(digits, digits.size) else panic("not a number")
+}
+
+test "the first word of a line that begins with a digit gives exactly the target" (multiple: u8)
+    with scenarios {
+  (command, function, scale) = each(
+    ("totient", Function.totient, 1),
+    ("sum", Function.sum, 1),
+    ("count --to 10^30", Function.count, 1),
+    ("count", Function.count, 1),
+    ("count", Function.count, 33_211),  // Its examples lie on both sides of 10,000 digits.
+    ("count", Function.count, 1_000_000_007),
+  )
+  target = nat(Int(multiple) * scale)
+  scenarios.run(main, autostart: false, () => {
+    result = run_command("{command} {target} -n 3")
+    answers = result.stdout.lines().filter(line => line[0].is_digit())
+    expect answers.is_empty() == (result.exit_code == 1)
+    for line in answers {
+      powers = factors_of_word(line.cut(' ').0)
+      bases = powers.map(power => Int(power.base.to_u64() else panic("it's small")))
+      expect bases.all(base => model.is_prime(base)) and Set.of(bases).size == bases.size
+      expect function.at(powers) == target
+    }
+  })
 }
 
 test "the counts 0 and 1 have finite answers" with scenarios {
