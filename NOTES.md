@@ -18,6 +18,8 @@
    `--last` the very largest.
 8. A product stands for exactly the number that it multiplies out to.
 9. If I write out a target's primes, the run never says that a factor of the target wasn't split.
+10. The first word of a line that begins with a digit is a whole answer, which gives exactly the
+    target.
 
 ## Other rules
 - A target of 0 is a question with no solution, a bound may be 0, and a negative number is a wrong
@@ -32,7 +34,6 @@
 - There's one smallest example for the whole answer, and not one for each pattern.
 - Only solutions and the smallest example begin with a digit, and only patterns begin with `p1`.
 - A pattern has its largest exponent first, and patterns come in dictionary order of their exponents.
-- A smallest example of more than 10,000 digits, such as 2^1000000006, is shown only as a product.
 - While a factor of a divisor count is in doubt, the example is only "the smallest that was found".
 - While a factor of the target is in doubt, it's said to have "at least" so many divisors.
 - A target that's over both of the limits of `--max-divisors` is only said to have too many divisors.

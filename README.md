@@ -76,6 +76,9 @@ $ out/preimage totient 4 | grep '^[0-9]' | cut -d' ' -f1
 12
 ```
 
+The first word of a line that begins with a digit is a whole answer. A smallest example of more than
+10,000 digits is shown only as a product, with no spaces, as in `2^1000000006*3`.
+
 A target, `--from` or `--to` is in digits, or is a product such as `'2^8 * 3^4 * 5'` or `10^18`.
 Quote a product, so that the shell passes it as one argument. Its factors may come in any order and
 needn't be prime, and an exponent is at least 1. A product or a power may have up to 100,000 digits,
@@ -198,7 +201,7 @@ is proved, but that they never fail is only tested.
   verdict, and how the range, totals, factors, patterns and the example are written out.
 - That a written prime also splits any composite that's written beside it, and that numbers which
   share a factor are split at it.
-- That no other line of the output looks like an answer.
+- That an answer is the first word of its line, and that no other line looks like an answer.
 - That a run stops, and says so, within a thousand answers of losing any output.
 - That a run ends, and how much time and memory it takes.
 

@@ -171,14 +171,14 @@ fn step_from(divisors: Divisors, left: Position, ceiling: Nat) -> Step {
 }
 
 // Writes the pattern as in "p1^2 * p2".
-pub fn Pattern.text(self) -> Text { @text_with(index => "p{index + 1}") }
+pub fn Pattern.text(self) -> Text { @terms(index => "p{index + 1}").join(" * ") }
 
-// Writes the pattern as a product, in which `base` names the prime at each index.
-pub fn Pattern.text_with(self, base: fn(Size) -> Text) -> Text {
+// Writes each power in the pattern. `base` names the prime at each index.
+pub fn Pattern.terms(self, base: fn(Size) -> Text) -> List<Text> {
   var terms = List<Text>()
   for index, exponent in @exponents {
     terms.push(if exponent == one { base(index) } else { "{base(index)}^{exponent}" })
   }
 
-  terms.join(" * ")
+  terms
 }

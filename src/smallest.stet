@@ -241,10 +241,11 @@ fn is_smaller(a: [Int], b: [Int], bases: [Int]) -> Bool {
   is_less(only_a, only_b)
 }
 
-// Writes the example as in "60 = 2^2 * 3 * 5".
+// Writes the example as in "60 = 2^2 * 3 * 5", or as in "2^1000000006*3" if it's too long for
+// digits. Either way, the first word is the whole number.
 pub fn Example.text(self) -> Text {
-  factored = @pattern.text_with(index => "{@primes[index]}")
-  if @digits() is some(digits) { "{digits} = {factored}" } else { factored }
+  terms = @pattern.terms(index => "{@primes[index]}")
+  if @digits() is some(digits) { "{digits} = {terms.join(" * ")}" } else { terms.join("*") }
 }
 
 // Returns none if there are more than `max_digits` of them.

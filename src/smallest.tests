@@ -58,5 +58,5 @@ test "an example is multiplied out up to 10,000 digits" {
   expect smallest_text(8) == "24 = 2^3 * 3"
   expect smallest_digits(33_211).size == 9998
   expect smallest_text(33_223) == "2^33222"
-  expect smallest_text(8 * 1_000_000_007) == "2^1000000006 * 3 * 5 * 7"
+  expect smallest_text(8 * 1_000_000_007) == "2^1000000006*3*5*7"
 }
