@@ -504,6 +504,26 @@ test "a huge divisor count that's quick to factor is shown with its factors" wit
     """)
 }
 
+test "a range on the wrong side of the target is ruled out at a glance" with scenarios {
+  factorial = "15511210043330985984000000"
+  ending = "There is no solution in the range."
+  expect_output("count 10^2000 --to 100", 1, """
+    Numbers whose divisor count is {nat(10).pow(2000)}
+    Only those up to 100.
+    {ending}
+    """)
+  expect_output("totient {factorial} --to 10^18", 1, """
+    Numbers whose totient is {factorial}
+    Only those up to 1000000000000000000.
+    {ending}
+    """)
+  expect_output("sum {factorial} --from 10^26 --last 2", 1, """
+    Numbers whose divisor sum is {factorial}
+    Only those from 100000000000000000000000000 up.
+    {ending}
+    """)
+}
+
 test "a bound may be far above every solution" with scenarios {
   expect_output("totient 4 --from {huge}", 1, """
     Numbers whose totient is 4 = 2^2
