@@ -63,6 +63,13 @@ pub fn invert(function: Finite, target: Product, range: Range, budget: Budget) -
 
   claim if succeeds and result is :empty_range and decisions_were_right() { query.is_empty() }
 
+  // A range that's plainly empty is settled without so much as factoring the target.
+  claim if query.is_plainly_empty() {
+    factor_target never called
+      and succeeds
+      and result == if reasons.at_a_glance returned some(_) { :no_solution } else { :empty_range }
+  }
+
   // It says that there's no solution only if there is none.
   claim if succeeds and result is :no_solution and decisions_were_right() {
     function.never_gives(target.value())

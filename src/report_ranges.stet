@@ -21,6 +21,11 @@ pub fn invert_count_in(range: Range, target: Product, budget: Budget) -> Verdict
   // What's said of the range is true.
   claim if succeeds and decisions_were_right() { query.bears_out(result, budget) }
 
+  // A range that's plainly empty is settled without so much as factoring the target.
+  claim if query.is_plainly_empty() {
+    factor_target never called and succeeds and result is :empty_range
+  }
+
   claim (succeeds and result is :no_solution) == (target.value() == 0)
   claim if succeeds { budget.allows(print_solution.calls.size) }
   claim if succeeds {

@@ -70,6 +70,14 @@ spec fn Query.is_empty(self) -> Bool {
   every n: Whole { not @wants(n.value) }
 }
 
+// Whether the range lies on the side of the target where no solution can be.
+spec fn Query.is_plainly_empty(self) -> Bool {
+  match @function {
+    :totient | :count => @range.to is some(high) and high.value() < @target.value()
+    :sum => @range.from is some(low) and low.value() > @target.value()
+  }
+}
+
 spec fn Query.was_printed_whole(self) -> Bool {
   every n: Whole {
     if @wants(n.value) { was_printed(n.value) }
