@@ -29,7 +29,7 @@
 - A factor that I write isn't taken to be prime. It's split or proved like any other number, with
   the help of the other factors, and one that can't be proved leaves the run unresolved.
 - A target that's ruled out at a glance, such as an odd totient, has no factors in its heading, even
-  if it was written as a product.
+  if it was written as a product. It keeps its reason under any range.
 - The totient of 1 is 1.
 - There's one smallest example for the whole answer, and not one for each pattern.
 - Only solutions and the smallest example begin with a digit, and only patterns begin with `p1`.
@@ -43,10 +43,7 @@
 - `count` with `--limit 0` and no range lists no divisors, so `--max-divisors` doesn't apply to it.
   A factor that's in doubt still leaves it unresolved.
 - `count` with a range gives up on a target that it can't factor, or that has more divisors than
-  `--max-divisors`, though its search needs neither.
-- But a divisor count that's above `--to`, and has over 2,048 bits without its primes below 1,024,
-  isn't factored. Its heading has no factors, and the range is called empty. For a product, that
-  takes one written number of that size, whatever the exponents.
+  `--max-divisors`, though its search needs neither. A range that's ruled out at a glance comes first.
 - A range with no solution in it is called empty under `--limit 0` too, and never gets "Found 0".
 - An unresolved run that lists a whole range still says how many it found there, unless that's none.
 - For `count` with a range, a number whose largest prime can't be proved isn't printed or counted,

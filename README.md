@@ -87,6 +87,10 @@ while plain digits have no limit. The other options take digits alone.
 A target that's a product is factored one written number at a time. So write out its large primes
 if you know them, and they won't have to be found. One above 2^64 still has to be proved prime.
 
+A range is ruled out at a glance when `--to` is below the target of `totient` or `count`, or `--from`
+is above the target of `sum`. The target isn't factored, and the run only says that there's no
+solution in the range, even if there's none anywhere.
+
 | Option | What it does |
 |-|-|
 | `--from A`, `--to B` | Keeps the solutions with A ≤ n ≤ B. Either one makes a range, and a bound in plain digits can have any number of them. With a range, `count` lists numbers in place of patterns, and it needs `--to`. |
@@ -168,6 +172,7 @@ Miller-Rabin alone, and that enough of n - 1 or n + 1 has been factored before a
   target was found to be more than `--max-divisors` allows. The closing lines match the verdict.
 - For a totient or a divisor sum, the divisors are listed only if they're within both of the limits
   that `--max-divisors` sets.
+- A range that can be ruled out at a glance always is, and the target isn't factored.
 - `--limit N` and `--last N` list at most N solutions or patterns. With no range, it says that
   `--limit` stopped the list only if N is 0 or the search had another answer.
 - The factors that are found for a target multiply to it. If they're all prime, the number of
@@ -192,7 +197,7 @@ is proved, but that they never fail is only tested.
 - With no range, that the number of solutions isn't too high when `--limit` or `--last` cuts the
   list, and that `--limit` gives the very smallest.
 - When the line with a range's total is printed, and that a target with no solution at all gets its
-  reason and not just an empty range.
+  reason when its range isn't ruled out at a glance.
 - That the line about `--limit` or `--last` is right when a range is unresolved.
 - That branches get resolved. The claims would allow leaving any number in doubt.
 - The lines of a reason for no solution, which are compared with the definitions for small targets,

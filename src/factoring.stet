@@ -19,9 +19,6 @@ pub data Factor { power: Power, primality: Primality }
 // The rho method takes a gcd once in this many steps, since that costs far more than a step.
 const batch_size = 128
 
-// Past this, the tests and roots alone can take minutes, whatever the effort.
-const max_quick_bits = 2048
-
 spec fn product_value(factors: [Factor]) -> Int {
   numbers.product_value(factors.map(found => found.power))
 }
@@ -238,15 +235,6 @@ fn take_out(edit power: Power, divisor: Nat) -> Size {
   proof theory.power_of_power(divisor.value(), times, power.exponent)
 
   times * power.exponent
-}
-
-// Returns true if much of `n` is left once its small primes are taken out.
-pub fn is_slow_to_factor(n: Nat) -> Bool {
-  require not n.is_zero()
-
-  var rest = copy n
-  for prime in primes.small_primes { _ = numbers.divide_out(edit rest, nat(prime)) }
-  rest.bit_length() > max_quick_bits
 }
 
 // Returns the factors whose bases are proved to be prime.

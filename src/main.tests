@@ -496,9 +496,14 @@ test "a divisor count above the range is ruled out, however slow it is to factor
     """)
 }
 
-test "a huge divisor count that's quick to factor is shown with its factors" with scenarios {
-  expect_output("count {nat(2).pow(3000)} --to 1000000000 --last 3", 1, """
-    Numbers whose divisor count is {nat(2).pow(3000)} = 2^3000
+test "a divisor count above the range has no factors, however it's written" with scenarios {
+  (written, digits) = each(
+    ("{nat(2).pow(3000)}", "{nat(2).pow(3000)}"),
+    ("1031^300", "{nat(1031).pow(300)}"),
+    ("'{huge} * 10'", "{huge}0"),
+  )
+  expect_output("count {written} --to 1000000000 --last 3", 1, """
+    Numbers whose divisor count is {digits}
     Only those up to 1000000000.
     There is no solution in the range.
     """)
@@ -522,6 +527,37 @@ test "a range on the wrong side of the target is ruled out at a glance" with sce
     Only those from 100000000000000000000000000 up.
     {ending}
     """)
+}
+
+test "no option gets in the way of ruling a range out" with scenarios {
+  // The first two targets have no solution anywhere.
+  (question, start) = each(
+    ("totient 14 --to 13", "totient is 14\nOnly those up to 13."),
+    ("sum 21 --from 22 --to 30", "divisor sum is 21\nOnly those from 22 to 30."),
+    ("count 1 --from 0 --to 0", "divisor count is 1\nOnly those from 0 to 0."),
+  )
+  option = each("", "-n 0", "-n 1", "--last 1", "--max-divisors 0", "--effort 0")
+  expect_output(
+    "{question} {option}",
+    1,
+    "Numbers whose {start}\nThere is no solution in the range.",
+  )
+}
+
+test "a bound that's the target itself rules nothing out" with scenarios {
+  question = each("totient 1 --to 1", "sum 1 --from 1", "count 1 --to 1", "count 2 --to 2")
+  scenarios.run(main, autostart: false, () => {
+    expect run_command(question).stdout.contains("Found 1 solution in the range.")
+  })
+}
+
+test "a target that's ruled out at a glance keeps its reason, whatever the range" with scenarios {
+  (question, bound) = each(("totient 3", "--to 2"), ("sum 0", "--from 1"))
+  scenarios.run(main, autostart: false, () => {
+    result = run_command("{question} {bound}")
+    expect result.exit_code == 1
+      and result.stdout.lines()[2..] == run_command(question).stdout.lines()[1..]
+  })
 }
 
 test "a bound may be far above every solution" with scenarios {
@@ -648,6 +684,7 @@ test "any range and cut give what a scan does" (multiple: Target, bounds: [Bound
   }
 
   (from, to) = (min(bounds[0], bounds[1]), max(bounds[0], bounds[1]))
+  is_plainly_empty = if command == "sum" { from > target } else { to < target }
   option = match cut {
     :whole => ""
     :first(n) => "--limit {n}"
@@ -659,7 +696,7 @@ test "any range and cut give what a scan does" (multiple: Target, bounds: [Bound
     lines = result.stdout.lines().map(line => "{line.cut_text(" = ").0}")
     if cut is :last(0) {
       expect result.exit_code == 2 and lines.is_empty()
-    } else if command == "count" or scanned.has(target) {
+    } else if command == "count" or scanned.has(target) or is_plainly_empty {
       solutions = scanned.get(target).map(all => all.filter(n => from <= n <= to)) else []
       expect (result.exit_code, copy lines[2..]) == modeled_ending(solutions, cut)
     } else {
@@ -758,7 +795,7 @@ test "a target whose primes are written has no unsplit factor" (exponents: [Expo
   var product = "2"
   for at, prime in large_primes { product.add(" * {prime}".repeat(exponents[at])) }
 
-  command = each("totient", "sum", "count", "count --to 1000")
+  command = each("totient", "sum", "count", "count --to 10^200")
   scenarios.run(main, autostart: false, () => {
     result = run_command("{command} '{product}' -n 1 --effort 0")
     expect result.exit_code != 2 and result.stderr == ""
@@ -767,19 +804,12 @@ test "a target whose primes are written has no unsplit factor" (exponents: [Expo
 }
 
 test "a written factor that's composite isn't taken for a prime" with scenarios {
-  expect_output("count '18446744073709551617 * 6' --to 100 --effort 0", 3, """
+  expect_output("count '18446744073709551617 * 6' --to 10^21 --effort 0", 3, """
     Numbers whose divisor count is 110680464442257309702 = 2 * 3 * 18446744073709551617
-    Only those up to 100.
+    Only those up to 1000000000000000000000.
     Answers may be missing, because not every branch was resolved:
       The target's factor 18446744073709551617 is composite, but wasn't split. A higher --effort may help.
     """)
-}
-
-test "a huge divisor count keeps its factors unless a written one is slow" with scenarios {
-  ending = "Only those up to 100.\nThere is no solution in the range."
-  heading = "Numbers whose divisor count is"
-  expect_output("count 1031^300 --to 100", 1, "{heading} {nat(1031).pow(300)} = 1031^300\n{ending}")
-  expect_output("count '{huge} * 10' --to 100", 1, "{heading} {huge}0\n{ending}")
 }
 
 test "a wrong product exits with 2" with scenarios {
@@ -816,6 +846,8 @@ test "a wrong range or --last exits with 2" with scenarios {
     "count 12 --from 100 --limit 3",
     "count 1 --from 0",
     "count 12 --last 3",
+    "count 12 --from 5 --to 4",
+    "totient 8 --to 4 --last 0",
     "sum 6 --last 0",
     "sum 6 --last -1",
     "sum 6 --last 1 --limit 1",

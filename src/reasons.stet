@@ -1,9 +1,10 @@
-// Explains why a target has no solution.
+// Explains why a target has no solution, or none in a range.
 import big { Nat }
 import ./candidates { Candidate }
 import ./divisors { Divisors }
 import ./functions { Function }
 import ./numbers { one }
+import ./ranges { Range }
 import ./theory { Whole }
 
 pub fn for_zero(noun: Str) -> Text { "The {noun} of a positive integer is at least 1." }
@@ -29,6 +30,21 @@ pub fn at_a_glance(function: Function, target: Nat) -> Text? {
   }
 
   none
+}
+
+// Returns true if the range is on the wrong side of the target. No number is below its totient or
+// its divisor count, or above its divisor sum.
+pub fn rules_out_range(function: Function, target: Nat, range: Range) -> Bool {
+  claim every n: Whole {
+    if result and range.holds(n.value) { not function.is_solution(n.value, target.value()) }
+  } by {
+    theory.values_flank_number(n.value)
+  }
+
+  match function {
+    :totient | :count => range.ends_below(target)
+    :sum => range.starts_above(target)
+  }
 }
 
 // Returns lines that say where the search failed. It has to have found nothing, with every branch

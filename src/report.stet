@@ -102,6 +102,7 @@ pub fn invert(function: Finite, target: Product, range: Range, budget: Budget) -
   // A final verdict has a reason that needs no search, or a search with every branch resolved.
   claim if succeeds and result.is_final() {
     reasons.at_a_glance returned some(_)
+      or query.is_plainly_empty()
       or (any factor_target returned factors { is_fully_factored(factors) }
         and any candidates.find returned found { found.unproved.is_empty() })
   }
@@ -139,6 +140,10 @@ pub fn invert(function: Finite, target: Product, range: Range, budget: Budget) -
 
   if reasons.at_a_glance(function, target.number) is some(reason) {
     return rule_out(function.noun, target.number, range, reason)
+  }
+
+  if reasons.rules_out_range(function, target.number, range) {
+    return rule_out_range(function.noun, target.number, range)
   }
 
   factors = factor_target(function.noun, target, range, budget.effort)
@@ -279,6 +284,12 @@ fn rule_out(noun: Str, target: Nat, range: Range, reason: Str) -> Verdict {
   print_bounds(range)
   Console.print(reason)
   conclude([], :nothing_found)
+}
+
+fn rule_out_range(noun: Str, target: Nat, range: Range) -> Verdict {
+  Console.print(heading(noun, target))
+  print_bounds(range)
+  conclude([], :none_in_range)
 }
 
 // Also prints the heading, which shows the factors, and the range.

@@ -52,20 +52,15 @@ pub fn invert_count_in(range: Range, target: Product, budget: Budget) -> Verdict
     return rule_out(noun, target.number, range, reasons.for_zero(noun))
   }
 
-  // No number has more divisors than its own size, which settles a target that's too big to factor.
-  top = range.to else panic("a divisor count's range has a top")
-  if is_less(top, target.number)
-      and target.powers.any(power => factoring.is_slow_to_factor(power.base)) {
-    prove every n: Whole { not query.wants(n.value) } by { theory.count_is_small(n.value) }
-    Console.print(heading(noun, target.number))
-    print_bounds(range)
-    return conclude([], :none_in_range)
+  if reasons.rules_out_range(:count, target.number, range) {
+    return rule_out_range(noun, target.number, range)
   }
 
   factors = factor_target(noun, target, range, budget.effort)
   var gaps = verdicts.factoring_gaps(factors)
   if has_too_many_divisors(factors, budget, edit gaps) { return conclude(gaps, :nothing_found) }
 
+  top = range.to else panic("a divisor count's range has a top")
   source: Source = :any_primes(Assembler(target.number, top))
   extent =
     print_range(Query { function: :count, target: target.number, range }, source, budget, edit gaps)

@@ -203,4 +203,6 @@ pub proof fn totient_is_even_past_two(n: Int) {
   divisors_of_prime(2, p)
 }
 
-pub proof fn count_is_small(n: Int) { claim divisor_count(n) <= max(n, 0) }
+pub proof fn values_flank_number(n: Int) {
+  claim if n > 0 { divisor_count(n) <= n and totient(n) <= n <= divisor_sum(n) }
+}
