@@ -488,6 +488,18 @@ test "a divisor count's bound may be of any size" with scenarios {
     """)
 }
 
+test "the first numbers with a large divisor count come without a wait" with scenarios {
+  common = "2^18 * 3^16 * 5^12 * 7^10 * 11^6 * 13^6 * 17^4 * 19^4 * 23^4 * 29^4 * 31^2 * 37^2 * 41^2 * 43^2 * 47^2 * 53^2 * 59^2 * 61^2 * 67 * 71 * 73 * 79 * 83 * 89 * 97 * 101 * 103 * 107 * 109 * 113 * 127 * 131 * 137 * 139"
+  expect_output("count 2432902008176640000 --to 10^1000 --limit 3", 0, """
+    Numbers whose divisor count is 2432902008176640000 = 2^18 * 3^8 * 5^4 * 7^2 * 11 * 13 * 17 * 19
+    Only those up to {nat(10).pow(1000)}.
+    9051416755819158034760778244942302037914861873304431743466697630311202379988402464466472339242545802152893884343872000000000000 = {common} * 149 * 151
+    9411075699758992128857233009641996158626710689462223733273321377210985256014431701465140114311786032702015495642304000000000000 = {common} * 149 * 157
+    9537398863514146385620417345341888724514317544354334118954842469522542105088450918934470854101205979449693555986496000000000000 = {common} * 151 * 157
+    The list stops here because of --limit.
+    """)
+}
+
 test "a divisor count above the range is ruled out, however slow it is to factor" with scenarios {
   expect_output("count {huge} --to 1000000000 --last 3", 1, """
     Numbers whose divisor count is {huge}
