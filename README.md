@@ -125,12 +125,15 @@ grows with the target's divisors, so 25! takes about 80 s. Four other things can
 
 The last 3 for the totient 20! take a second. So do the 3 on either side of 10^15 for the totient
 17!, the last 3 up to 10^9 for a divisor count, and the first 1,000 up to 10^18 with 100 divisors.
-These kinds take longer:
+With no `--from`, so do the first ten solutions, or the word that there are none, for any divisor
+count below 2^64 and any `--to` up to 10^1000. These kinds take longer:
 - **A divisor count that many numbers have, near a large bound.** That's `--last` with a large `--to`,
   or any large `--from`, however narrow the range. Every choice of all but the largest prime is tried.
   Up to 10^12, the last 3 with 64 divisors take 10 s. Up to 10^18, those with 4 take 30 s and 1.7 GB,
   and most counts up to several thousand are out of reach. Counts with few choices stay quick
-  there, such as 2, 1001, 65536 and 103680. So do the first solutions, if there's no `--from`.
+  there, such as 2, 1001, 65536 and 103680.
+- **The first solutions for a far larger divisor count or `--to`.** For 18401055938125660800 up to
+  10^99999 they take 15 s, and for 2^3000 up to 10^20000 they take over a minute.
 - **A totient or a divisor sum with billions of solutions.** A range or `--last` takes about ten
   times the memory that `--limit` alone does, and a bound in the thick of the solutions takes time
   too. For the totient 20!, such a bound takes 4 s and 600 MB. For 22! it takes 25 s and 2.2 GB, and

@@ -13,13 +13,19 @@ import ./primes { Primality, Sieve }
 import ./proving { decisions_were_right }
 import ./ranges { End, Range }
 import ./shortlist { Find, Shortlist }
-import ./theory { Whole, first_exponent, is_divisor, is_prime, later_part, least_prime }
+import ./smallest
+import ./theory {
+  Whole, first_exponent, has_no_prime_above, is_divisor, is_prime, later_part, least_prime,
+}
 
 // Below this, it's quicker to look a base up in the sieve than to test it.
 const sieved_limit = 1 << 24
 
 // Primes that agree in this many leading bits share a lower bound, so that few have to be kept.
 const floor_bits = 12
+
+// A part to give the next prime, and a bound on the numbers that it leads to.
+data Choice { part: Int, least: Nat }
 
 pub type Assembler {
   pub readonly target: Nat,
@@ -107,6 +113,7 @@ fn Assembler.explore(
   if parts.is_empty() { return }
 
   var prime = @sieve.first_from(floor)
+  choices = @choices_of(parts, product, left, prime, shortlist.end)
   loop {
     invariant is_prime(prime) and if decisions_were_right() and was_sound { shortlist.is_sound() }
     invariant every n: Whole {
@@ -114,7 +121,7 @@ fn Assembler.explore(
         shortlist.settles(product.value() * n.value)
           or (n.value > 1
             and least_prime(n.value) >= prime
-            and parts.has(first_exponent(n.value) + 1))
+            and is_led_to(n.value, product.value(), choices))
       }
     }
 
@@ -127,7 +134,7 @@ fn Assembler.explore(
 
     if shortlist.range.ends_below(product.mul(bound)) { return }
     spec start = shortlist
-    for at, part in parts {
+    for at, choice in choices {
       invariant @is_like(old self) and shortlist.follows(start) and chosen == old chosen
       invariant if decisions_were_right() and was_sound { shortlist.is_sound() }
       invariant every n: Whole {
@@ -135,11 +142,14 @@ fn Assembler.explore(
             and fits(n.value, left.value(), floor)
             and 1 < n.value <= top
             and least_prime(n.value) == prime
-            and parts[..at].has(first_exponent(n.value) + 1) {
+            and is_led_to(n.value, product.value(), choices[..at]) {
           shortlist.settles(product.value() * n.value)
         }
       }
 
+      if shortlist.range.ends_below(choice.least) { continue }
+
+      part = choice.part
       power = Power { base: nat(prime), exponent: part - 1 }
       rest = numbers.divide(left, nat(part)).quotient
       chosen.push(power)
@@ -163,6 +173,40 @@ fn Assembler.explore(
 
     prime = @sieve.first_from(prime + 1)
   }
+}
+
+// Bounds each of `parts`. If the smallest numbers are wanted, the best comes first, so that the
+// shortlist narrows soon.
+fn Assembler.choices_of(
+  edit self,
+  parts: [Int],
+  product: Nat,
+  left: Nat,
+  prime: Int,
+  end: End,
+) -> List<Choice> {
+  proved require prime > 1 and every part in parts { part > 1 and is_divisor(part, left.value()) }
+  claim @is_like(old self) and every choice in result { parts.has(choice.part) }
+  claim every n: Whole {
+    if fits(n.value, left.value(), prime) and parts.has(first_exponent(n.value) + 1) {
+      is_led_to(n.value, product.value(), result)
+    }
+  }
+
+  var choices = List<Choice>()
+  for at, part in parts {
+    invariant @is_like(old self) and every choice in choices { parts.has(choice.part) }
+    invariant every n: Whole {
+      if fits(n.value, left.value(), prime) and parts[..at].has(first_exponent(n.value) + 1) {
+        is_led_to(n.value, product.value(), choices)
+      }
+    }
+
+    choices.push(Choice { part, least: product.mul(@bound_with(part, left, prime)) })
+  }
+
+  if end is :smallest { choices.sort_with((a, b) => is_less(a.least, b.least)) }
+  choices
 }
 
 // Tries each last prime that's at least `floor`, from the shortlist's end of the range.
@@ -322,7 +366,7 @@ fn Assembler.lower_bound(edit self, left: Nat, floor: Int) -> Nat {
   prime = @sieve.first_from(key.1)
   var bound = plus_one(@top)
   if is_less(nat(prime).pow(left.bit_length() - 1), bound) {
-    parts = @parts_of(left)
+    parts = @leading_parts(left, prime)
     for at, part in parts {
       invariant @is_like(old self) and bound.value() <= @top.value() + 1
       invariant every n: Whole {
@@ -331,18 +375,14 @@ fn Assembler.lower_bound(edit self, left: Nat, floor: Int) -> Nat {
         }
       }
 
-      rest = numbers.divide(left, nat(part)).quotient
-      rest_bound = @lower_bound(rest, prime + 1)
-      least = nat(prime).pow(part - 1).mul(rest_bound)
-      prove every n: Whole {
-        if fits(n.value, left.value(), prime) and first_exponent(n.value) + 1 == part {
-          least.value() <= n.value
-        }
-      } by {
-        bound_holds(n.value, left.value(), prime, rest_bound.value())
-      }
-
+      least = @bound_with(part, left, prime)
       if is_less(least, bound) { bound = least }
+    }
+
+    prove every n: Whole {
+      if fits(n.value, left.value(), prime) and n.value <= @top.value() { bound.value() <= n.value }
+    } by {
+      match_has_bound(n.value, left.value(), prime, parts, bound.value())
     }
   }
 
@@ -351,9 +391,100 @@ fn Assembler.lower_bound(edit self, left: Nat, floor: Int) -> Nat {
   } by {
     splits(n.value, left.value(), prime)
     count_needs_factors(n.value, left.value(), prime, big.bit_size(left.value()) - 1)
-    if n.value <= @top.value() { part_is_small(n.value, @top.value()) }
   }
 
   @bounds[key] = bound
   bound
+}
+
+// Like `lower_bound`, but just for the numbers whose least prime has this part.
+fn Assembler.bound_with(edit self, part: Int, left: Nat, prime: Int) -> Nat {
+  proved require part > 1 and is_divisor(part, left.value()) and prime > 1
+  claim @is_like(old self)
+  claim every n: Whole {
+    if fits(n.value, left.value(), prime) and first_exponent(n.value) + 1 == part {
+      result.value() <= n.value
+    }
+  }
+
+  rest_bound = @lower_bound(numbers.divide(left, nat(part)).quotient, prime + 1)
+  bound = nat(prime).pow(part - 1).mul(rest_bound)
+  prove every n: Whole {
+    if fits(n.value, left.value(), prime) and first_exponent(n.value) + 1 == part {
+      bound.value() <= n.value
+    }
+  } by {
+    bound_holds(n.value, left.value(), prime, rest_bound.value())
+  }
+
+  bound
+}
+
+// Returns the few parts that the least number with `left` divisors and no prime below `prime` could
+// begin with. Its first part is its largest, and is only composite if it's small, as in
+// smallest.stet.
+fn Assembler.leading_parts(edit self, left: Nat, prime: Int) -> List<Int> {
+  proved require left.value() > 1 and is_prime(prime)
+  claim @is_like(old self) and every part in result { part > 1 and is_divisor(part, left.value()) }
+  claim every n: Whole {
+    if fits(n.value, left.value(), prime) and n.value <= @top.value() {
+      is_matched(n.value, left.value(), prime, result)
+    }
+  }
+
+  bases = @sieve.run_from(prime, left.bit_length() - 1)
+  max_composite = smallest.max_composite_at(prime, bases[bases.size - 1])
+  var parts = List<Int>()
+  largest = largest_prime(left, @top.bit_length())
+  if largest is some(low) {
+    for part in low..max(low, max_composite) + 1 {
+      invariant every kept in parts { kept > 1 and is_divisor(kept, left.value()) }
+      invariant every done in low..part {
+        if is_divisor(done, left.value()) { parts.has(done) }
+      }
+
+      if numbers.small_divides(part, left) { parts.push(part) }
+    }
+  }
+
+  prove every n: Whole {
+    if fits(n.value, left.value(), prime) and n.value <= @top.value() {
+      is_matched(n.value, left.value(), prime, parts)
+    }
+  } by {
+    least = Whole { value: reduced(n.value, left.value(), bases, max_composite) }
+    part_is_small(least.value, @top.value())
+    prove parts.has(first_exponent(least.value) + 1)
+  }
+
+  parts
+}
+
+// Returns none if the largest prime in `n` is above `limit`.
+fn largest_prime(n: Nat, limit: Int) -> Int? {
+  proved require n.value() > 1
+  claim match result {
+    some(prime) =>
+      is_prime(prime) and is_divisor(prime, n.value()) and has_no_prime_above(n.value(), prime)
+    none => not has_no_prime_above(n.value(), limit)
+  }
+
+  var rest = copy n
+  for divisor in 2..max(limit, 1) + 1 {
+    invariant rest.value() > 1 and has_primes_from(rest.value(), n.value(), divisor)
+
+    spec earlier = rest.value()
+    exponent = if numbers.small_divides(divisor, rest) {
+      numbers.divide_out(edit rest, nat(divisor))
+    } else {
+      0
+    }
+
+    proof primes_move_on(rest.value(), exponent, earlier, n.value(), divisor)
+    proof rest.equals_by_value(one)
+    if rest == one { return divisor }
+  }
+
+  prove is_divisor(least_prime(rest.value()), n.value())
+  none
 }

@@ -86,6 +86,22 @@ pub fn Sieve.first_from(edit self, floor: Int) -> Int {
   }
 }
 
+// Returns the first `count` primes that are at least `floor`.
+pub fn Sieve.run_from(edit self, floor: Int, count: Size) -> List<Int> {
+  claim result.size == count and theory.are_primes_from(result, floor)
+
+  var run = List<Int>(), next = floor
+  for _ in 0..count {
+    invariant theory.are_primes_from(run, floor) and next == (run.last() else floor - 1) + 1
+
+    prime = @first_from(next)
+    run.push(prime)
+    next = prime + 1
+  }
+
+  run
+}
+
 // Returns an exponent past which the power of any prime that isn't small is above `n`.
 pub fn max_large_exponent(n: Nat) -> Size { n.bit_length() / small_prime_bits }
 

@@ -157,7 +157,7 @@ fn max_cofactor(prime: Int, spare: Int) -> Int {
   cofactor
 }
 
-fn max_composite_at(prime: Int, spare: Int) -> Int {
+pub fn max_composite_at(prime: Int, spare: Int) -> Int {
   claim bounds_composites(result, prime, spare)
 
   cofactor = max_cofactor(prime, spare)

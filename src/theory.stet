@@ -109,3 +109,12 @@ pub spec fn are_primes_below(primes: [Int], limit: Int) -> Bool {
 pub spec fn are_first_primes(primes: [Int]) -> Bool {
   are_primes_below(primes, (primes.last() else 0) + 1)
 }
+
+// Whether these are the first primes that are at least `floor`, in increasing order.
+pub spec fn are_primes_from(primes: [Int], floor: Int) -> Bool {
+  are_rising_primes(primes)
+    and (every prime in primes { prime >= floor })
+    and every n in floor..=(primes.last() else 0) {
+      if is_prime(n) { primes.has(n) }
+    }
+}

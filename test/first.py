@@ -48,16 +48,18 @@ def patterns(count, most, start, top):
                 yield from ([part - 1, *rest] for rest in patterns(count // part, part, start + 1, room))
 
 
+# Puts primes into a pattern. Those with the same exponent rise, so the next is from `start` on.
 def fill(exponents, unused, start, top):
     if not exponents:
         yield 1
         return
-    e, rest = exponents[0], exponents[1:]
+    e, rest, ties = exponents[0], exponents[1:], exponents.count(exponents[0])
     for at in range(start, len(unused)):
-        power, others = unused[at] ** e, unused[:at] + unused[at + 1 :]
-        if power * math.prod(q**f for f, q in zip(rest, others)) > top:
+        best = unused[at : at + ties] + unused[:at] + unused[at + ties :]
+        if math.prod(p**f for f, p in zip(exponents, best)) > top:
             return
-        yield from (power * n for n in fill(rest, others, at if rest[:1] == [e] else 0, top // power))
+        power, others = unused[at] ** e, unused[:at] + unused[at + 1 :]
+        yield from (power * n for n in fill(rest, others, at if ties > 1 else 0, top // power))
     assert False, "too few primes"
 
 

@@ -82,7 +82,7 @@ proof fn best_is_smallest(
 
   all = large + small
   theory.each_part_has_a_prime(all)
-  parts = theory.reduced_parts(n, bases)
+  parts = theory.reduced_parts(n, bases, 2)
   if parts != all {
     large_primes_lead(parts, all, large.size, limit, bases)
     beats_merging(Wholes { values: parts[large.size..] }, best, [], small, later)

@@ -40,6 +40,26 @@ pub proof fn first_part_divides(parts: [Int]) {
   if parts.size > 1 { first_part_divides(parts[1..]) }
 }
 
+pub proof fn first_part_leads(primes: [Int], parts: [Int]) {
+  require are_rising_primes(primes), 0 < parts.size <= primes.size, every part in parts { part > 1 }
+
+  spec n = number_for(primes, parts)
+  claim n > 1 and least_prime(n) == primes[0] and exponent_of(primes[0], n) == parts[0] - 1
+
+  last = parts.size - 1
+  (m, p, e) = (number_for(primes, parts[..last]), primes[last], parts[last] - 1)
+  if last == 0 {
+    split_is_unique(p, e, 1)
+  } else {
+    first_part_leads(primes, parts[..last])
+    other_exponents_stay(primes[0], m, p, e)
+  }
+
+  prove is_divisor(primes[0], n)
+  prime_divides_power(least_prime(n), p, e)
+  prime_divides_a_factor(least_prime(n), m, big.power(p, e))
+}
+
 pub proof fn prime_divides_a_part(p: Int, parts: [Int]) {
   require is_prime(p), is_divisor(p, product(parts)), every part in parts { part > 0 }
   claim any part in parts { is_divisor(p, part) }

@@ -1,5 +1,6 @@
 // Any number can be made no larger, and keep its divisor count, until it's in a reduced form: it
-// has the first primes, its parts never rise, and none of them is sure to be better off split.
+// has the first primes from some floor on, its parts never rise, and none of them is sure to be
+// better off split.
 part of theory
 
 // Whether the part can stay at `prime`, when it could give a factor to `spare` or a smaller prime.
@@ -19,6 +20,23 @@ pub spec fn prime_count(n: Int) -> Int {
   claim result >= Int(n > 1)
 
   if n <= 1 { 0 } else { prime_count(n / least_prime(n)) + 1 }
+}
+
+pub proof fn few_primes(n: Int) {
+  require n > 0
+  claim prime_count(n) < big.bit_size(n)
+
+  each_prime_doubles(n)
+  big.bit_size_upper_bound(n)
+  if big.bit_size(n) <= prime_count(n) { larger_exponent(2, big.bit_size(n), prime_count(n)) }
+}
+
+proof fn each_prime_doubles(n: Int) {
+  require n > 0
+  decreases n
+  claim big.power(2, prime_count(n)) <= n
+
+  if n > 1 { each_prime_doubles(n / least_prime(n)) }
 }
 
 proof fn one_more_prime(p: Int, n: Int) {
@@ -195,8 +213,9 @@ spec fn parts_in_order(n: Int, last: Int) -> [Int] {
   parts_in_order(without_prime(last, n), last - 1) + [exponent_of(last, n) + 1]
 }
 
-proof fn first_primes_are_no_larger(n: Int, last: Int, primes: [Int]) {
-  require n > 0, has_no_prime_above(n, last), are_first_primes(primes)
+proof fn first_primes_are_no_larger(n: Int, last: Int, primes: [Int], floor: Int) {
+  require n > 0, has_no_prime_above(n, last), are_primes_from(primes, floor)
+  require every d in 2..floor { not is_divisor(d, n) }
   decreases last
 
   spec parts = parts_in_order(n, last)
@@ -210,14 +229,15 @@ proof fn first_primes_are_no_larger(n: Int, last: Int, primes: [Int]) {
   }
 
   if not is_prime(last) or not is_divisor(last, n) {
-    first_primes_are_no_larger(n, last - 1, primes)
+    first_primes_are_no_larger(n, last - 1, primes, floor)
     return
   }
 
   (e, m) = (exponent_of(last, n), without_prime(last, n))
   splits_at_prime(last, n)
 
-  first_primes_are_no_larger(m, last - 1, primes)
+  prove every d in 2..floor { not is_divisor(d, m) } by { divisor_of_divisor(d, m, n) }
+  first_primes_are_no_larger(m, last - 1, primes, floor)
   divisors_with_new_prime(last, e, m)
   if parts.size > primes.size { return }
   prime = primes[parts.size - 1]
@@ -225,14 +245,15 @@ proof fn first_primes_are_no_larger(n: Int, last: Int, primes: [Int]) {
   scaling(big.power(prime, e), number_for(primes, parts_in_order(m, last - 1)), m)
 }
 
-pub spec fn reduced_parts(n: Int, primes: [Int]) -> [Int] {
+pub spec fn reduced_parts(n: Int, primes: [Int], floor: Int) -> [Int] {
   opaque
 
-  require n > 0, are_first_primes(primes), prime_count(divisor_count(n)) <= primes.size
+  require n > 0, are_primes_from(primes, floor), prime_count(divisor_count(n)) <= primes.size
+  require every d in 2..floor { not is_divisor(d, n) }
   claim is_reduced(result, primes) and product(result) == divisor_count(n)
   claim number_for(primes, result) <= n
 
-  first_primes_are_no_larger(n, n, primes)
+  first_primes_are_no_larger(n, n, primes, floor)
   each_part_has_a_prime(parts_in_order(n, n))
   reduced(parts_in_order(n, n), primes)
 }

@@ -15,7 +15,7 @@ spec fn is_left_by(remaining: [Int], part: Int, factors: [Int]) -> Bool {
 }
 
 // Whether no composite above `limit` may stay at `prime`.
-spec fn bounds_composites(limit: Int, prime: Int, spare: Int) -> Bool {
+pub spec fn bounds_composites(limit: Int, prime: Int, spare: Int) -> Bool {
   opaque
   every part: Whole {
     if may_stay(part.value, prime, spare) { is_prime(part.value) or part.value <= limit }
