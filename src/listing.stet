@@ -86,6 +86,9 @@ pub fn Listing.new(
   Listing { source, end, effort, room, rest: range }
 }
 
+// Whether the next find needs no search and no proof, either of which can take any time.
+pub fn Listing.has_next_at_hand(self) -> Bool { @batch.last() is some(find) and find.doubt is none }
+
 // A find still has a doubt only if the effort wasn't enough to settle it.
 pub fn Listing.next(edit self) -> Find? {
   // A solution is owed until it's given, and nothing that's farther comes before it.
@@ -107,6 +110,9 @@ pub fn Listing.next(edit self) -> Find? {
   claim if (old self).is_certain() { @is_certain() and result?.doubt is none }
   claim @unproved.is_empty() == ((old @unproved).is_empty() and result?.doubt is none)
   claim @end == old @end
+  claim if (old self).has_next_at_hand() {
+    Listing.refill never called and proving.decide never called
+  }
 
   loop {
     invariant every n: Whole {

@@ -131,6 +131,13 @@ pub fn invert(function: Finite, target: Product, range: Range, budget: Budget) -
     if is_given_in_primes(target) { has_no_unsplit_factor(gaps) }
   }
 
+  // No line is held back when a stage of the work begins, or while its memory is freed.
+  claim before Divisors.new(_) { is_all_sent() }
+  claim before Search.new(_, _) { is_all_sent() }
+  claim before Choices.new(_, _, _) { is_all_sent() }
+  claim before conclude(_, extent) { extent is :nothing_found or is_all_sent() }
+  claim if succeeds { is_all_sent() }
+
   // It ends with a verdict, unless its output was lost.
   claim if succeeds {
     conclude.calls.size == 1 and last conclude returned verdict and verdict == result
@@ -234,6 +241,12 @@ pub fn invert_count(target: Product, budget: Budget) -> Verdict {
   claim before conclude(gaps, _) {
     if is_given_in_primes(target) { has_no_unsplit_factor(gaps) }
   }
+
+  // No line is held back when a stage of the work begins, or while its memory is freed.
+  claim before find_example(_, _) { is_all_sent() }
+  claim before Divisors.new(_) { is_all_sent() }
+  claim before print_patterns(_, _, _) { is_all_sent() }
+  claim if succeeds { is_all_sent() }
 
   // It ends with a verdict, unless its output was lost.
   claim if succeeds {

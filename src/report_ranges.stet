@@ -40,6 +40,10 @@ pub fn invert_count_in(range: Range, target: Product, budget: Budget) -> Verdict
     if is_given_in_primes(target) { has_no_unsplit_factor(gaps) }
   }
 
+  // No line is held back when the search begins, or while its memory is freed.
+  claim before print_range(_, _, _, _) { is_all_sent() }
+  claim if succeeds { is_all_sent() }
+
   // It ends with a verdict, unless its output was lost.
   claim if succeeds {
     conclude.calls.size == 1 and last conclude returned verdict and verdict == result
@@ -158,6 +162,9 @@ fn print_first(query: Query, edit listing: Listing, limit: Size?) -> Int? {
       none => limit is some(most) and query.was_cut(most, :smallest)
     }
   }
+
+  // No solution is held back while the next is searched for or proved.
+  claim before Listing.next(waiting) { waiting.has_next_at_hand() or is_all_sent() }
 
   claim notes_doubts(old listing, listing)
   claim if succeeds { result is not none or limit is not none } else { flush failed _ }

@@ -27,3 +27,9 @@ def first_lines(count, *arguments):
 prime = 2**521 - 1
 lines = first_lines(3, "count", 2, "--from", prime, "--to", "2^522", "--effort", 10**6)
 assert lines[2] == f"{prime} = {prime}"
+
+# The heading comes before the search for prime powers, and before any way of going through a range.
+assert first_lines(1, "sum", "2^20000")[0].endswith(" = 2^20000")
+for options in [[], ["--limit", 0], ["--limit", 1], ["--last", 1]]:
+    lines = first_lines(2, "count", 240, "--from", "10^18", "--to", "10^18", *options)
+    assert lines[1].startswith("Only those"), options
