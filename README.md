@@ -77,7 +77,8 @@ $ out/preimage totient 4 | grep '^[0-9]' | cut -d' ' -f1
 ```
 
 The first word of a line that begins with a digit is a whole answer. A smallest example of more than
-10,000 digits is shown only as a product, with no spaces, as in `2^1000000006*3`.
+10,000 digits is shown only as a product, with no spaces, as in `2^1000000006*3`. Each line reaches a
+pipe or a file within about a second, so you can stop a slow list and keep what it has found.
 
 A target, `--from` or `--to` is in digits, or is a product such as `'2^8 * 3^4 * 5'` or `10^18`.
 Quote a product, so that the shell passes it as one argument. Its factors may come in any order and
@@ -210,6 +211,8 @@ is proved, but that they never fail is only tested.
 - That a written prime also splits any composite that's written beside it, and that numbers which
   share a factor are split at it.
 - That an answer is the first word of its line, and that no other line looks like an answer.
+- That a line reaches a pipe or a file in good time. It's proved that the output is flushed after the
+  heading, at the end, and before a range's next solution is searched for or proved.
 - That a run stops, and says so, within a thousand answers of losing any output.
 - That a run ends, and how much time and memory it takes.
 

@@ -119,6 +119,8 @@ pub fn Listing.next(edit self) -> Find? {
       if decisions_were_right() and (old self).owes(n.value) { @owes(n.value) }
     }
 
+    invariant if (old self).has_next_at_hand() { @has_next_at_hand() }
+
     if @batch.is_empty() {
       @refill(copy try @rest)
       continue

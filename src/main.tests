@@ -931,3 +931,60 @@ test "a range or --last doesn't go on for long after output is lost"
   Env.trusts_arguments = true
   expect main() == 101 and Console.lost <= 1000
 }
+
+// Standard output in a pipe, and a clock by which each line takes `pace` to come.
+shared type Pipe {
+  pace: Duration,
+  lines: Int = 0,
+  held: Int = 0,
+  most_held: Int = 0,
+  writes: Int = 0,
+}
+
+fn Pipe.add_line(edit self) {
+  @lines += 1
+  @held += 1
+  @most_held = max(@most_held, @held)
+}
+
+Pipe is Console {
+  fn print(edit self, _text: Str) { @add_line() }
+  fn line(edit self, _text: LogLine) { @add_line() }
+}
+
+Pipe is Stdout {
+  fn write(self, _data: [u8]) { panic("only lines are printed") }
+
+  fn flush(edit self) -> Stdout.flush {
+    if @held > 0 { @writes += 1 }
+    @held = 0
+    :done
+  }
+
+  fn write_unbuffered(self, _data: [u8], _more_ms: Int) -> Stdout.write_unbuffered {
+    panic("only lines are printed")
+  }
+}
+
+Pipe is Clock {
+  fn now(self) -> Moment { Moment.epoch() + @pace * @lines }
+  fn monotonic(self) -> MonotonicTime { MonotonicTime.distant_past() + @pace * @lines }
+  fn monotonic_micros(self) -> Int { (@pace * @lines).micros() }
+}
+
+test "a slow list is passed on a line at a time"
+    with Console, Stdout, Clock = Pipe { pace: 100ms }, Env = FakeEnv.new(), Log = FakeLog.new() {
+  Env.arguments = [each("totient", "sum", "count"), "40320"]
+  Env.trusts_arguments = true
+  expect main() == 0 and Console.lines > 100
+  expect Console.most_held <= 2  // The example comes with the line above it.
+}
+
+test "a fast list is passed on in large pieces"
+    with Console, Stdout, Clock = Pipe { pace: 2us }, Env = FakeEnv.new(), Log = FakeLog.new() {
+  arguments =
+    each("totient 3628800", "count 3628800", "totient 3628800 --from 1", "count 8 --to 20000")
+  Env.arguments = arguments.words().map(word => "{word}")
+  Env.trusts_arguments = true
+  expect main() == 0 and Console.lines > 3000 and Console.writes < Console.lines / 100
+}

@@ -37,6 +37,10 @@ const digits_per_divisor = 100
 // A list can be all but endless, so it's flushed this often, to find out if it's being lost.
 const answers_per_flush = 1000
 
+// An answer is flushed at once, unless it came this soon after a flush. So a fast list is still
+// written in large pieces.
+const flush_interval = 1ms
+
 pub fn invert(function: Finite, target: Product, range: Range, budget: Budget) -> Verdict {
   spec query = Query { function, target: target.number, range }
 
@@ -268,7 +272,7 @@ pub fn invert_count(target: Product, budget: Budget) -> Verdict {
   if target.number == one {
     print_total(one)
     if budget.limit == 0 { return conclude(gaps, :stopped_at_limit) }
-    Console.print("1 = 1")
+    say("1 = 1")
     return conclude(gaps, :all_found)
   }
 
@@ -276,7 +280,7 @@ pub fn invert_count(target: Product, budget: Budget) -> Verdict {
   if budget.limit == 0 { return conclude(gaps, :stopped_at_limit) }
 
   divisors = list_divisors(factors, budget, edit gaps) else return conclude(gaps, :nothing_found)
-  Console.print("These are their patterns, for any different primes p1, p2 and so on:")
+  say("These are their patterns, for any different primes p1, p2 and so on:")
   extent = print_patterns(target.number, divisors, budget.limit)
   conclude(gaps, extent)
 }
@@ -285,9 +289,9 @@ fn heading(noun: Str, target: Nat) -> Text { "Numbers whose {noun} is {target}" 
 
 fn print_bounds(range: Range) {
   match (range.from, range.to) {
-    (some(low), some(high)) => Console.print("Only those from {low} to {high}.")
-    (some(low), none) => Console.print("Only those from {low} up.")
-    (none, some(high)) => Console.print("Only those up to {high}.")
+    (some(low), some(high)) => say("Only those from {low} to {high}.")
+    (some(low), none) => say("Only those from {low} up.")
+    (none, some(high)) => say("Only those up to {high}.")
     (none, none) => {}
   }
 }
@@ -319,7 +323,7 @@ fn factor_target(noun: Str, target: Product, range: Range, effort: Effort) -> Li
   factors = factoring.factor_product(target.powers, effort)
   factored = product_text(factors.map(factor => factor.power))
   ending = if factored == "{target.number}" { "" } else { " = {factored}" }
-  Console.print(heading(noun, target.number) + ending)
+  say(heading(noun, target.number) + ending)
   print_bounds(range)
   factors
 }
@@ -382,7 +386,7 @@ fn has_too_many_digits(
 }
 
 fn print_total(total: Nat) {
-  Console.print("Found {total} {if total == one { "solution" } else { "solutions" }}.")
+  say("Found {total} {if total == one { "solution" } else { "solutions" }}.")
 }
 
 fn print_solutions(
@@ -429,6 +433,7 @@ fn print_solutions(
   if limit == 0 { return :stopped_at_limit }  // Setting up a search takes longer than counting.
 
   var search = Search(divisors, found), checker = Checker(function, target), shown = 0
+  var flushed_at = Clock.monotonic()
   while search.next() is some(powers) {
     invariant checker.accepted.size == shown and print_solution.calls.size == shown
     invariant limit is not some(most) or shown <= most
@@ -438,13 +443,18 @@ fn print_solutions(
       every number in checker.accepted { function.is_solution(number.value(), target.value()) }
     }
 
-    if limit == shown { return :stopped_at_limit }
+    if limit == shown {
+      send()
+      return :stopped_at_limit
+    }
+
     number = checker.accept(powers) else panic("the search proposed a wrong answer")
     print_solution(number, powers)
     shown += 1
-    if shown % answers_per_flush == 0 { flush() }
+    flush_if_due(shown, edit flushed_at)
   }
 
+  send()  // A large search takes seconds to free.
   if nat(shown) != total { panic("the search and the count disagree") }
 
   // There are as many different solutions here as there can be, however the search found them.
@@ -486,7 +496,7 @@ fn find_example(factors: [Factor], target: Nat) -> Example {
 fn print_example(example: Example, is_smallest: Bool) {
   description = if is_smallest { "The smallest is" } else { "The smallest that was found is" }
   Console.print("There are infinitely many. {description}:")
-  Console.print(example.text())
+  say(example.text())
 }
 
 fn print_patterns(target: Nat, divisors: Divisors, limit: Size?) -> Extent {
@@ -512,6 +522,7 @@ fn print_patterns(target: Nat, divisors: Divisors, limit: Size?) -> Extent {
   }
 
   var patterns = Patterns(divisors), checker = PatternChecker(target), shown = 0
+  var flushed_at = Clock.monotonic()
   loop {
     invariant checker.target == target and print_pattern.calls.size == shown
     invariant every print_pattern(pattern) returned _ { checker.accepted.has(pattern) }
@@ -526,7 +537,7 @@ fn print_patterns(target: Nat, divisors: Divisors, limit: Size?) -> Extent {
     if not checker.accept(pattern) { panic("the search proposed a wrong pattern") }
     print_pattern(pattern)
     shown += 1
-    if shown % answers_per_flush == 0 { flush() }
+    flush_if_due(shown, edit flushed_at)
   }
 
   prove every n: Whole {
@@ -551,7 +562,26 @@ fn conclude(gaps: [Gap], extent: Extent) -> Verdict {
   claim io.printed() == verdicts.closing_lines(gaps, extent).flat_map(line => "{line}\n".bytes)
 
   for line in verdicts.closing_lines(gaps, extent) { Console.print(line) }
+  send()
   verdicts.judge(gaps, extent)
+}
+
+// Prints a line that a long wait may follow.
+fn say(line: Str) {
+  Console.print(line)
+  send()
+}
+
+// Passes on what's been printed. If any of it is lost, a later `flush` still fails.
+fn send() { _ = Stdout.flush() }
+
+fn flush_if_due(shown: Int, edit flushed_at: MonotonicTime) {
+  claim succeeds or flush failed _
+
+  if shown % answers_per_flush == 0 or Clock.monotonic() - flushed_at >= flush_interval {
+    flush()
+    flushed_at = Clock.monotonic()
+  }
 }
 
 // Fails if anything that was printed has been lost, as on a full disk.

@@ -111,6 +111,7 @@ fn print_range(query: Query, take source: Source, budget: Budget, edit gaps: Lis
     print_first(query, edit listing, budget.limit)
   }
 
+  send()  // A large listing takes seconds to free.
   gaps.append(listing.unproved.map(number => :unproved_candidate(number)))
   count = total else return if budget.last is none { :stopped_at_limit } else { :only_last }
   proof query.zero_means_empty(count)
@@ -156,6 +157,7 @@ fn print_first(query: Query, edit listing: Listing, limit: Size?) -> Int? {
   }
 
   claim before print_solution(_, _) { limit is not some(most) or print_solution.calls.size < most }
+  claim limit is not some(most) or print_solution.calls.size <= most
   claim if succeeds and is_ready {
     not is_resolved() or match result {
       some(total) => query.has_exactly(total) and query.was_printed_whole()
@@ -197,7 +199,7 @@ fn print_first(query: Query, edit listing: Listing, limit: Size?) -> Int? {
 
     print_solution(find.number, find.powers)
     shown += 1
-    if shown % answers_per_flush == 0 { flush() }
+    if shown % answers_per_flush == 0 or not listing.has_next_at_hand() { flush() }
   }
 
   proof query.count_is_exact(checker)
@@ -214,6 +216,7 @@ fn print_last(query: Query, edit listing: Listing, most: Count) -> Int? {
   }
 
   claim before print_solution(_, _) { print_solution.calls.size < most }
+  claim print_solution.calls.size <= most
   claim if succeeds and is_ready {
     not is_resolved() or match result {
       some(total) => query.has_exactly(total) and query.was_printed_whole()
@@ -291,5 +294,5 @@ fn is_answer(edit checker: Checker, range: Range, find: Find) -> Bool {
 }
 
 fn print_total_in_range(total: Int) {
-  Console.print("Found {total} {if total == 1 { "solution" } else { "solutions" }} in the range.")
+  say("Found {total} {if total == 1 { "solution" } else { "solutions" }} in the range.")
 }

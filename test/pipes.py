@@ -25,7 +25,7 @@ def first_lines(count, *arguments):
 
 # This prime is proved at once, and the next one would take all of the effort.
 prime = 2**521 - 1
-lines = first_lines(3, "count", 2, "--from", prime, "--to", "2^522", "--effort", 10**6)
+lines = first_lines(3, "count", 2, "--from", prime, "--to", "2^522", "--effort", 10**6, "-n", 5)
 assert lines[2] == f"{prime} = {prime}"
 
 # The heading comes before the search for prime powers, and before any way of going through a range.
