@@ -126,12 +126,6 @@ fn Assembler.explore(
     }
 
     bound = @lower_bound(left, prime)
-    prove every n: Whole {
-      if fits(n.value, left.value(), prime) {
-        product.value() * bound.value() <= product.value() * n.value
-      }
-    }
-
     if shortlist.range.ends_below(product.mul(bound)) { return }
     spec start = shortlist
     for at, choice in choices {
@@ -165,7 +159,6 @@ fn Assembler.explore(
         }
       } by {
         splits(n.value, left.value(), floor)
-        theory.splits_at_least_prime(n.value)
         later = Whole { value: later_part(n.value) }
         prove shortlist.settles(product.value() * power.value() * later.value)
       }
@@ -195,7 +188,6 @@ fn Assembler.choices_of(
 
   var choices = List<Choice>()
   for at, part in parts {
-    invariant @is_like(old self) and every choice in choices { parts.has(choice.part) }
     invariant every n: Whole {
       if fits(n.value, left.value(), prime) and parts[..at].has(first_exponent(n.value) + 1) {
         is_led_to(n.value, product.value(), choices)
@@ -389,7 +381,6 @@ fn Assembler.lower_bound(edit self, left: Nat, floor: Int) -> Nat {
   prove every n: Whole {
     if fits(n.value, left.value(), key.1) { bound.value() <= n.value }
   } by {
-    splits(n.value, left.value(), prime)
     count_needs_factors(n.value, left.value(), prime, big.bit_size(left.value()) - 1)
   }
 
@@ -438,7 +429,6 @@ fn Assembler.leading_parts(edit self, left: Nat, prime: Int) -> List<Int> {
   largest = largest_prime(left, @top.bit_length())
   if largest is some(low) {
     for part in low..max(low, max_composite) + 1 {
-      invariant every kept in parts { kept > 1 and is_divisor(kept, left.value()) }
       invariant every done in low..part {
         if is_divisor(done, left.value()) { parts.has(done) }
       }
@@ -454,7 +444,6 @@ fn Assembler.leading_parts(edit self, left: Nat, prime: Int) -> List<Int> {
   } by {
     least = Whole { value: reduced(n.value, left.value(), bases, max_composite) }
     part_is_small(least.value, @top.value())
-    prove parts.has(first_exponent(least.value) + 1)
   }
 
   parts
@@ -471,6 +460,7 @@ fn largest_prime(n: Nat, limit: Int) -> Int? {
 
   var rest = copy n
   for divisor in 2..max(limit, 1) + 1 {
+    // The smaller primes have been divided out, so only a prime can divide what's left.
     invariant rest.value() > 1 and has_primes_from(rest.value(), n.value(), divisor)
 
     spec earlier = rest.value()

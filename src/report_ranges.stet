@@ -274,11 +274,7 @@ fn take_finds(edit listing: Listing, most: Count) -> List<Find> {
   }
 
   var finds = List<Find>()
-  while finds.size <= most {
-    invariant finds.size <= most + 1 and notes_doubts(old listing, listing)
-
-    finds.push(listing.next() else break)
-  }
+  while finds.size <= most { finds.push(listing.next() else break) }
 
   finds
 }

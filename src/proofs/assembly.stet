@@ -51,7 +51,6 @@ proof fn splits(n: Int, count: Int, floor: Int) {
   claim fits(later_part(n), count / part, least_prime(n) + 1)
   claim (later_part(n) == 1) == (part == count)
 
-  theory.values_at_one()
   theory.splits_at_least_prime(n)
   functions.value_splits(:count, least_prime(n), n)
   theory.only_one_has_one_divisor(later_part(n))
@@ -88,10 +87,7 @@ proof fn count_needs_factors(n: Int, count: Int, floor: Int, k: Int) {
   theory.splits_at_least_prime(n)
   (e, rest) = (first_exponent(n), later_part(n))
   theory.larger_base(floor, least_prime(n), e)
-  if k <= e {
-    theory.larger_exponent(floor, k, e)
-    return
-  }
+  if k <= e { return }
 
   big.exponents_add(2, e, k - e)
   big.exponents_add(floor, e, k - e)
@@ -158,7 +154,6 @@ proof fn primes_move_on(rest: Int, exponent: Int, earlier: Int, n: Int, divisor:
   if exponent == 0 { return }
   least = Whole { value: least_prime(divisor) }
   theory.divisor_of_divisor(least.value, divisor, earlier)
-  prove least.value == divisor
   prove every p: Whole {
     if is_prime(p.value) and p.value != divisor {
       is_divisor(p.value, rest) == is_divisor(p.value, earlier)

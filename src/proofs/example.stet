@@ -90,5 +90,4 @@ proof fn best_is_smallest(
 
   tail = parts[large.size..]
   number_splits(large, tail, bases)
-  theory.scaling(number_for(bases, large), number_for(later, best), number_for(later, tail))
 }

@@ -55,7 +55,6 @@ pub proof fn first_part_leads(primes: [Int], parts: [Int]) {
     other_exponents_stay(primes[0], m, p, e)
   }
 
-  prove is_divisor(primes[0], n)
   prime_divides_power(least_prime(n), p, e)
   prime_divides_a_factor(least_prime(n), m, big.power(p, e))
 }

@@ -236,7 +236,6 @@ proof fn first_primes_are_no_larger(n: Int, last: Int, primes: [Int], floor: Int
   (e, m) = (exponent_of(last, n), without_prime(last, n))
   splits_at_prime(last, n)
 
-  prove every d in 2..floor { not is_divisor(d, m) } by { divisor_of_divisor(d, m, n) }
   first_primes_are_no_larger(m, last - 1, primes, floor)
   divisors_with_new_prime(last, e, m)
   if parts.size > primes.size { return }
