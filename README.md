@@ -90,7 +90,7 @@ if you know them, and they won't have to be found. One above 2^64 still has to b
 
 A range is ruled out at a glance when `--to` is below the target of `totient` or `count`, or `--from`
 is above the target of `sum`. The target isn't factored, and the run only says that there's no
-solution in the range, even if there's none anywhere.
+solution in the range, even if there's none anywhere. But 0 and an odd totient keep their reasons.
 
 | Option | What it does |
 |-|-|
