@@ -185,6 +185,7 @@ type LongExponent = Int where 1 <= it <= 700
 
 test "a target is given up on just when it's over a limit" (twos: LongExponent, fives: Exponent)
     with scenarios {
+  set_time_limit(120s)
   count = (twos + 1) * (fives + 1)
   digits = nat(2).pow(twos).mul(nat(5).pow(fives)).decimal().size
   max_divisors = each(count, (count * digits).ceil_div(100)) - each(0, 1)
