@@ -405,6 +405,30 @@ test "--limit isn't blamed for a divisor count that has too many divisors" with 
     """)
 }
 
+test "a target that's over both limits is only said to have too many divisors" with scenarios {
+  expect_output("totient 2^333 --max-divisors 333", 3, """
+    Numbers whose totient is {nat(2).pow(333)} = 2^333
+    Answers may be missing, because not every branch was resolved:
+      The target has 334 divisors, which is more than --max-divisors.
+    """)
+}
+
+test "--max-divisors doesn't apply when only the example is asked for" with scenarios {
+  expect_output("count 36 --max-divisors 8 -n 0", 0, """
+    Numbers whose divisor count is 36 = 2^2 * 3^2
+    There are infinitely many. The smallest is:
+    1260 = 2^2 * 3^2 * 5 * 7
+    The list stops here because of --limit.
+    """)
+  expect_output("count 36 --max-divisors 8 -n 1", 3, """
+    Numbers whose divisor count is 36 = 2^2 * 3^2
+    There are infinitely many. The smallest is:
+    1260 = 2^2 * 3^2 * 5 * 7
+    Answers may be missing, because not every branch was resolved:
+      The target has 9 divisors, which is more than --max-divisors.
+    """)
+}
+
 test "a target with exactly --max-divisors divisors is answered" with scenarios {
   command = each("totient", "sum", "count")
   scenarios.run(main, autostart: false, () => {
@@ -573,6 +597,37 @@ test "a target that's ruled out at a glance keeps its reason, whatever the range
   })
 }
 
+test "a range that ends at the target gets the search's reason" with scenarios {
+  expect_output("totient 90 --to 90", 1, """
+    Numbers whose totient is 90 = 2 * 3^2 * 5
+    Only those up to 90.
+    A number's totient is the product of those of its prime powers.
+    Only these prime powers have a totient that divides 90:
+      2 gives 1
+      2^2 gives 2
+      3 gives 2
+      3^2 gives 6
+      3^3 gives 18
+      7 gives 6
+      11 gives 10
+      19 gives 18
+      31 gives 30
+    A solution needs one that gives a multiple of 5, but each is a dead end:
+      11 leaves 9, which the other primes can't make
+      31 leaves 3, which the other primes can't make
+    There is no solution.
+    """)
+}
+
+test "an odd totient has no factors in its heading, though it's a product" with scenarios {
+  expect_output("totient '3*5' --to 10", 1, """
+    Numbers whose totient is 15
+    Only those up to 10.
+    The totient of 1 or 2 is 1, and every other totient is even.
+    There is no solution.
+    """)
+}
+
 test "a bound may be far above every solution" with scenarios {
   expect_output("totient 4 --from {huge}", 1, """
     Numbers whose totient is 4 = 2^2
@@ -617,6 +672,19 @@ test "a number isn't printed or counted while its prime is unproved" with scenar
     """)
 }
 
+test "an unproved prime just past --limit leaves the run unresolved" with scenarios {
+  start = "1{"0".repeat(37)}"
+  expect_output("count 2 --from 10^39 --to 10^40 -n 2", 3, """
+    Numbers whose divisor count is 2
+    Only those from {start}00 to {start}000.
+    {start}03 = {start}03
+    {start}37 = {start}37
+    The list stops here because of --limit.
+    Answers may be missing, because not every branch was resolved:
+      The candidate {start}81 is probably prime, but wasn't proved. A higher --effort may help.
+    """)
+}
+
 test "--last gives the largest solutions, after the total" with scenarios {
   expect_output("sum 72 --last 2", 0, """
     Numbers whose divisor sum is 72 = 2^3 * 3^2
@@ -633,6 +701,16 @@ test "--last gives the largest solutions in a range" with scenarios {
     Only those up to 1000000000000000000.
     994651672331116800 = 2^8 * 3^4 * 5^2 * 7^2 * 11 * 13 * 17 * 19 * 23 * 29 * 31 * 41
     Smaller solutions are left out because of --last.
+    """)
+}
+
+test "the count 1 has its one solution under --last" with scenarios {
+  expect_output("count 1 --to 1 --last 1", 0, """
+    Numbers whose divisor count is 1
+    Only those up to 1.
+    1 = 1
+    Found 1 solution in the range.
+    The list is complete.
     """)
 }
 
@@ -842,6 +920,13 @@ test "a wrong product exits with 2" with scenarios {
   scenarios.run(main, autostart: false, () => {
     result = run_command(arguments)
     expect result.exit_code == 2 and result.stdout == "" and result.stderr != ""
+  })
+}
+
+test "a power that's too long is refused, even in a product that comes to 0" with scenarios {
+  scenarios.run(main, autostart: false, () => {
+    result = run_command("sum '0 * 2^999999'")
+    expect result.exit_code == 2 and result.stdout == "" and result.stderr.contains("digits")
   })
 }
 
