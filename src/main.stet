@@ -3,6 +3,7 @@ import big { Nat }
 import cli
 import io
 import ./factoring { Effort }
+import ./output
 import ./products { Product }
 import ./ranges { Range }
 import ./report { Budget, Count }
@@ -87,6 +88,7 @@ fn answer(question: Question, target: Product, range: Range, budget: Budget) -> 
     :count(_) => report.invert_count(target, budget)
   }
 
-  report.flush()  // A verdict is about all that was printed, so none of that may have been lost.
+  // A verdict is about all that was printed, so none of that may have been lost.
+  output.flush_or_fail()
   verdict
 }

@@ -15,6 +15,7 @@ import ./factoring { Effort, Factor, Means }
 import ./functions { Finite, Function }
 import ./listing { Listing, Source }
 import ./numbers { Power, is_less, nat, one, product_text }
+import ./output { flush_or_fail, flush_quietly, is_all_sent, print_now }
 import ./patterns { Pattern, Patterns }
 import ./products { Product }
 import ./proving { decisions_were_right }
@@ -33,13 +34,6 @@ pub data Budget { limit: Size?, last: Count?, effort: Effort, max_divisors: Size
 
 // A totient or a divisor sum may have this many digits for each divisor that the budget allows.
 const digits_per_divisor = 100
-
-// A list can be all but endless, so it's flushed this often, to find out if it's being lost.
-const answers_per_flush = 1000
-
-// An answer is flushed at once, unless it came this soon after a flush. So a fast list is still
-// written in large pieces.
-const flush_interval = 1ms
 
 pub fn invert(function: Finite, target: Product, range: Range, budget: Budget) -> Verdict {
   spec query = Query { function, target: target.number, range }
@@ -146,7 +140,7 @@ pub fn invert(function: Finite, target: Product, range: Range, budget: Budget) -
   claim if succeeds {
     conclude.calls.size == 1 and last conclude returned verdict and verdict == result
   } else {
-    flush failed _ and conclude never called
+    flush_or_fail failed _ and conclude never called
   }
 
   if reasons.at_a_glance(function, target.number) is some(reason) {
@@ -256,7 +250,7 @@ pub fn invert_count(target: Product, budget: Budget) -> Verdict {
   claim if succeeds {
     conclude.calls.size == 1 and last conclude returned verdict and verdict == result
   } else {
-    flush failed _ and conclude never called
+    flush_or_fail failed _ and conclude never called
   }
 
   noun = Function.count.noun
@@ -272,7 +266,7 @@ pub fn invert_count(target: Product, budget: Budget) -> Verdict {
   if target.number == one {
     print_total(one)
     if budget.limit == 0 { return conclude(gaps, :stopped_at_limit) }
-    say("1 = 1")
+    print_now("1 = 1")
     return conclude(gaps, :all_found)
   }
 
@@ -280,7 +274,7 @@ pub fn invert_count(target: Product, budget: Budget) -> Verdict {
   if budget.limit == 0 { return conclude(gaps, :stopped_at_limit) }
 
   divisors = list_divisors(factors, budget, edit gaps) else return conclude(gaps, :nothing_found)
-  say("These are their patterns, for any different primes p1, p2 and so on:")
+  print_now("These are their patterns, for any different primes p1, p2 and so on:")
   extent = print_patterns(target.number, divisors, budget.limit)
   conclude(gaps, extent)
 }
@@ -289,9 +283,9 @@ fn heading(noun: Str, target: Nat) -> Text { "Numbers whose {noun} is {target}" 
 
 fn print_bounds(range: Range) {
   match (range.from, range.to) {
-    (some(low), some(high)) => say("Only those from {low} to {high}.")
-    (some(low), none) => say("Only those from {low} up.")
-    (none, some(high)) => say("Only those up to {high}.")
+    (some(low), some(high)) => print_now("Only those from {low} to {high}.")
+    (some(low), none) => print_now("Only those from {low} up.")
+    (none, some(high)) => print_now("Only those up to {high}.")
     (none, none) => {}
   }
 }
@@ -323,7 +317,7 @@ fn factor_target(noun: Str, target: Product, range: Range, effort: Effort) -> Li
   factors = factoring.factor_product(target.powers, effort)
   factored = product_text(factors.map(factor => factor.power))
   ending = if factored == "{target.number}" { "" } else { " = {factored}" }
-  say(heading(noun, target.number) + ending)
+  print_now(heading(noun, target.number) + ending)
   print_bounds(range)
   factors
 }
@@ -386,7 +380,7 @@ fn has_too_many_digits(
 }
 
 fn print_total(total: Nat) {
-  say("Found {total} {if total == one { "solution" } else { "solutions" }}.")
+  print_now("Found {total} {if total == one { "solution" } else { "solutions" }}.")
 }
 
 fn print_solutions(
@@ -419,7 +413,7 @@ fn print_solutions(
   // It stops early only at the limit, and only if there's more.
   claim before print_solution(_, _) { limit is not some(most) or print_solution.calls.size < most }
   claim limit is not some(most) or print_solution.calls.size <= most
-  claim if succeeds { result is :all_found | :stopped_at_limit } else { flush failed _ }
+  claim if succeeds { result is :all_found | :stopped_at_limit } else { flush_or_fail failed _ }
   claim if succeeds and result is :all_found {
     last Search.next returned none and print_solution.calls.size == total.value()
   }
@@ -433,7 +427,7 @@ fn print_solutions(
   if limit == 0 { return :stopped_at_limit }  // Setting up a search takes longer than counting.
 
   var search = Search(divisors, found), checker = Checker(function, target), shown = 0
-  var flushed_at = Clock.monotonic()
+  var flushed_at = Clock.monotonic()  // Nothing tells how long the next one will take to find.
   while search.next() is some(powers) {
     invariant checker.accepted.size == shown and print_solution.calls.size == shown
     invariant limit is not some(most) or shown <= most
@@ -444,17 +438,17 @@ fn print_solutions(
     }
 
     if limit == shown {
-      send()
+      flush_quietly()
       return :stopped_at_limit
     }
 
     number = checker.accept(powers) else panic("the search proposed a wrong answer")
     print_solution(number, powers)
     shown += 1
-    flush_if_due(shown, edit flushed_at)
+    output.pace_by_clock_or_fail(shown, edit flushed_at)
   }
 
-  send()  // A large search takes seconds to free.
+  flush_quietly()  // A large search takes seconds to free.
   if nat(shown) != total { panic("the search and the count disagree") }
 
   // There are as many different solutions here as there can be, however the search found them.
@@ -496,7 +490,7 @@ fn find_example(factors: [Factor], target: Nat) -> Example {
 fn print_example(example: Example, is_smallest: Bool) {
   description = if is_smallest { "The smallest is" } else { "The smallest that was found is" }
   Console.print("There are infinitely many. {description}:")
-  say(example.text())
+  print_now(example.text())
 }
 
 fn print_patterns(target: Nat, divisors: Divisors, limit: Size?) -> Extent {
@@ -515,14 +509,14 @@ fn print_patterns(target: Nat, divisors: Divisors, limit: Size?) -> Extent {
   // It stops early only at the limit, and only if there's more.
   claim before print_pattern(_) { limit is not some(most) or print_pattern.calls.size < most }
   claim if succeeds { print_pattern.calls.size + 1 == Patterns.next.calls.size }
-  claim if succeeds { result is not :nothing_found } else { flush failed _ }
+  claim if succeeds { result is not :nothing_found } else { flush_or_fail failed _ }
   claim if succeeds and result is :all_found { last Patterns.next returned none }
   claim if succeeds and result is :stopped_at_limit {
     limit is some(most) and print_pattern.calls.size == most and last Patterns.next returned some(_)
   }
 
   var patterns = Patterns(divisors), checker = PatternChecker(target), shown = 0
-  var flushed_at = Clock.monotonic()
+  var flushed_at = Clock.monotonic()  // Nothing tells how long the next one will take to find.
   loop {
     invariant checker.target == target and print_pattern.calls.size == shown
     invariant every print_pattern(pattern) returned _ { checker.accepted.has(pattern) }
@@ -537,7 +531,7 @@ fn print_patterns(target: Nat, divisors: Divisors, limit: Size?) -> Extent {
     if not checker.accept(pattern) { panic("the search proposed a wrong pattern") }
     print_pattern(pattern)
     shown += 1
-    flush_if_due(shown, edit flushed_at)
+    output.pace_by_clock_or_fail(shown, edit flushed_at)
   }
 
   prove every n: Whole {
@@ -562,31 +556,6 @@ fn conclude(gaps: [Gap], extent: Extent) -> Verdict {
   claim io.printed() == verdicts.closing_lines(gaps, extent).flat_map(line => "{line}\n".bytes)
 
   for line in verdicts.closing_lines(gaps, extent) { Console.print(line) }
-  send()
+  flush_quietly()
   verdicts.judge(gaps, extent)
-}
-
-// Prints a line that a long wait may follow.
-fn say(line: Str) {
-  Console.print(line)
-  send()
-}
-
-// Passes on what's been printed. If any of it is lost, a later `flush` still fails.
-fn send() { _ = Stdout.flush() }
-
-fn flush_if_due(shown: Int, edit flushed_at: MonotonicTime) {
-  claim succeeds or flush failed _
-
-  if shown % answers_per_flush == 0 or Clock.monotonic() - flushed_at >= flush_interval {
-    flush()
-    flushed_at = Clock.monotonic()
-  }
-}
-
-// Fails if anything that was printed has been lost, as on a full disk.
-pub fn flush() {
-  claim succeeds == last Stdout.flush returned :done
-
-  if Stdout.flush() is :failed(reason) { fail io.Error { path: "standard output", reason } }
 }

@@ -48,7 +48,7 @@ pub fn invert_count_in(range: Range, target: Product, budget: Budget) -> Verdict
   claim if succeeds {
     conclude.calls.size == 1 and last conclude returned verdict and verdict == result
   } else {
-    flush failed _ and conclude never called
+    flush_or_fail failed _ and conclude never called
   }
 
   noun = Function.count.noun
@@ -97,7 +97,7 @@ fn print_range(query: Query, take source: Source, budget: Budget, edit gaps: Lis
   claim if succeeds {
     budget.could_give(result) and result is not :nothing_found
   } else {
-    flush failed _
+    flush_or_fail failed _
   }
 
   // To count the solutions is to use them all.
@@ -111,7 +111,7 @@ fn print_range(query: Query, take source: Source, budget: Budget, edit gaps: Lis
     print_first(query, edit listing, budget.limit)
   }
 
-  send()  // A large listing takes seconds to free.
+  flush_quietly()  // A large listing takes seconds to free.
   gaps.append(listing.unproved.map(number => :unproved_candidate(number)))
   count = total else return if budget.last is none { :stopped_at_limit } else { :only_last }
   proof query.zero_means_empty(count)
@@ -169,7 +169,7 @@ fn print_first(query: Query, edit listing: Listing, limit: Size?) -> Int? {
   claim before Listing.next(waiting) { waiting.has_next_at_hand() or is_all_sent() }
 
   claim notes_doubts(old listing, listing)
-  claim if succeeds { result is not none or limit is not none } else { flush failed _ }
+  claim if succeeds { result is not none or limit is not none } else { flush_or_fail failed _ }
 
   var checker = Checker(query.function, query.target), taken = 0, shown = 0
   while listing.next() is some(find) {
@@ -199,7 +199,9 @@ fn print_first(query: Query, edit listing: Listing, limit: Size?) -> Int? {
 
     print_solution(find.number, find.powers)
     shown += 1
-    if shown % answers_per_flush == 0 or not listing.has_next_at_hand() { flush() }
+
+    // A batch's solutions come fast, so the clock wouldn't foresee the wait at its end.
+    output.pace_or_fail(shown, may_wait: not listing.has_next_at_hand())
   }
 
   proof query.count_is_exact(checker)
@@ -225,7 +227,7 @@ fn print_last(query: Query, edit listing: Listing, most: Count) -> Int? {
   }
 
   claim notes_doubts(old listing, listing)
-  claim succeeds or flush failed _
+  claim succeeds or flush_or_fail failed _
 
   // One more than is wanted shows that some are left out.
   finds = take_finds(edit listing, most)
@@ -251,7 +253,7 @@ fn print_last(query: Query, edit listing: Listing, most: Count) -> Int? {
 
     print_solution(find.number, find.powers)
     shown += 1
-    if shown % answers_per_flush == 0 { flush() }
+    output.pace_or_fail(shown, may_wait: false)  // They have all been found already.
   }
 
   proof query.count_is_exact(checker)
@@ -290,5 +292,5 @@ fn is_answer(edit checker: Checker, range: Range, find: Find) -> Bool {
 }
 
 fn print_total_in_range(total: Int) {
-  say("Found {total} {if total == 1 { "solution" } else { "solutions" }} in the range.")
+  print_now("Found {total} {if total == 1 { "solution" } else { "solutions" }} in the range.")
 }

@@ -124,8 +124,3 @@ spec fn is_resolved() -> Bool { decisions_were_right() and not met_a_doubt() }
 spec fn met_a_doubt() -> Bool {
   any Listing.next returned some(find) { find.doubt is not none }
 }
-
-// Whether all that has been printed was also passed on to the pipe or the file.
-spec fn is_all_sent() -> Bool {
-  after Console.print(_) returned _ { Stdout.flush called }
-}
