@@ -33,6 +33,10 @@ pub spec fn are_marked_truly(factors: [Factor]) -> Bool {
   every found in factors { found.primality.is_true_of(found.power.base) }
 }
 
+pub spec fn is_fully_factored(factors: [Factor]) -> Bool {
+  every factor in factors { factor.primality is :prime }
+}
+
 spec fn Means.is_sound(self) -> Bool {
   every prime in @known_primes { is_prime(prime.value()) }
 }
@@ -235,6 +239,12 @@ fn take_out(edit power: Power, divisor: Nat) -> Size {
   proof theory.power_of_power(divisor.value(), times, power.exponent)
 
   times * power.exponent
+}
+
+pub fn powers_of(factors: [Factor]) -> List<Power> {
+  claim result == factors.map(found => found.power)
+
+  factors.map(found => found.power)
 }
 
 // Returns the factors whose bases are proved to be prime.

@@ -11,8 +11,9 @@ import ./checker { Checker, PatternChecker }
 import ./choices { Choices }
 import ./counting
 import ./divisors { Divisors }
-import ./factoring { Effort, Factor, Means }
+import ./factoring { Effort, Factor, Means, is_fully_factored, powers_of }
 import ./functions { Finite, Function }
+import ./limits
 import ./listing { Listing, Source }
 import ./numbers { Power, is_less, nat, one, product_text }
 import ./output { flush_or_fail, flush_quietly, is_all_sent, print_now }
@@ -31,9 +32,6 @@ pub type Count = Int where it >= 1
 
 pub data Budget { limit: Size?, last: Count?, effort: Effort, max_divisors: Size }
   where limit is none or last is none
-
-// A totient or a divisor sum may have this many digits for each divisor that the budget allows.
-const digits_per_divisor = 100
 
 pub fn invert(function: Finite, target: Product, range: Range, budget: Budget) -> Verdict {
   spec query = Query { function, target: target.number, range }
@@ -153,12 +151,11 @@ pub fn invert(function: Finite, target: Product, range: Range, budget: Budget) -
 
   factors = factor_target(function.noun, target, range, budget.effort)
   var gaps = verdicts.factoring_gaps(factors)
-  if has_too_many_divisors(factors, budget, edit gaps)
-      or has_too_many_digits(target.number, factors, budget, edit gaps) {
-    return conclude(gaps, :nothing_found)
+  if limits.find_excess(function, target.number, factors, budget.max_divisors) is some(excess) {
+    return conclude(gaps + [excess], :nothing_found)
   }
 
-  divisors = Divisors(factors.map(factor => factor.power))
+  divisors = Divisors(powers_of(factors))
   known_primes = factoring.proved(factors).map(power => power.base)
   found = candidates.find(function, divisors, Means { effort: budget.effort, known_primes })
   for number in found.unproved { gaps.push(:unproved_candidate(number)) }
@@ -225,6 +222,9 @@ pub fn invert_count(target: Product, budget: Budget) -> Verdict {
     Console.print("1 = 1") called
   }
 
+  // It holds no more divisors than --max-divisors.
+  claim before Divisors.new(powers) { divisors.count(powers).value() <= budget.max_divisors }
+
   claim before print_patterns(limit: limit) { limit == budget.limit }
   claim if budget.limit == 0 { succeeds and result is not :complete }
   claim if succeeds { (result is :unresolved) == has_gap_in_divisors() }
@@ -259,7 +259,7 @@ pub fn invert_count(target: Product, budget: Budget) -> Verdict {
   }
 
   factors = factor_target(noun, target, Range {}, budget.effort)
-  var gaps = verdicts.factoring_gaps(factors)
+  gaps = verdicts.factoring_gaps(factors)
 
   // Any other target is above 1, which is slow to prove without this step.
   proof target.number.equals_by_value(one)
@@ -273,7 +273,11 @@ pub fn invert_count(target: Product, budget: Budget) -> Verdict {
   print_example(find_example(factors, target.number), gaps.is_empty())
   if budget.limit == 0 { return conclude(gaps, :stopped_at_limit) }
 
-  divisors = list_divisors(factors, budget, edit gaps) else return conclude(gaps, :nothing_found)
+  if limits.find_excess(:count, target.number, factors, budget.max_divisors) is some(excess) {
+    return conclude(gaps + [excess], :nothing_found)
+  }
+
+  divisors = Divisors(powers_of(factors))
   print_now("These are their patterns, for any different primes p1, p2 and so on:")
   extent = print_patterns(target.number, divisors, budget.limit)
   conclude(gaps, extent)
@@ -305,9 +309,9 @@ fn rule_out_range(noun: Str, target: Nat, range: Range) -> Verdict {
 
 // Also prints the heading, which shows the factors, and the range.
 fn factor_target(noun: Str, target: Product, range: Range, effort: Effort) -> List<Factor> {
-  claim numbers.product_value(result.map(factor => factor.power)) == target.value()
+  claim numbers.product_value(powers_of(result)) == target.value()
   claim if is_fully_factored(result) and decisions_were_right() {
-    numbers.is_factorization(result.map(factor => factor.power))
+    numbers.is_factorization(powers_of(result))
   }
 
   claim if is_given_in_primes(target) {
@@ -315,68 +319,11 @@ fn factor_target(noun: Str, target: Product, range: Range, effort: Effort) -> Li
   }
 
   factors = factoring.factor_product(target.powers, effort)
-  factored = product_text(factors.map(factor => factor.power))
+  factored = product_text(powers_of(factors))
   ending = if factored == "{target.number}" { "" } else { " = {factored}" }
   print_now(heading(noun, target.number) + ending)
   print_bounds(range)
   factors
-}
-
-fn list_divisors(factors: [Factor], budget: Budget, edit gaps: List<Gap>) -> Divisors? {
-  spec divisor_count = divisors.count(factors.map(factor => factor.power))
-  claim (result is none) == (divisor_count.value() > budget.max_divisors)
-  claim if result is some(listed) { listed.factors == factors.map(factor => factor.power) }
-  claim gaps
-    == if result is none {
-      old gaps + [:too_many_divisors(divisor_count, is_fully_factored(factors))]
-    } else {
-      old gaps
-    }
-
-  if has_too_many_divisors(factors, budget, edit gaps) { return none }
-  Divisors(factors.map(factor => factor.power))
-}
-
-fn has_too_many_divisors(factors: [Factor], budget: Budget, edit gaps: List<Gap>) -> Bool {
-  spec divisor_count = divisors.count(factors.map(factor => factor.power))
-  claim result == (divisor_count.value() > budget.max_divisors)
-  claim gaps
-    == if result {
-      old gaps + [:too_many_divisors(divisor_count, is_fully_factored(factors))]
-    } else {
-      old gaps
-    }
-
-  count = divisors.count(factors.map(factor => factor.power))
-  if not is_less(nat(budget.max_divisors), count) { return false }
-  gaps.push(:too_many_divisors(count, factors.all(factor => factor.primality is :prime)))
-  true
-}
-
-fn has_too_many_digits(
-  target: Nat,
-  factors: [Factor],
-  budget: Budget,
-  edit gaps: List<Gap>,
-) -> Bool {
-  spec divisor_count = divisors.count(factors.map(factor => factor.power))
-  spec length = decimal(target.value()).size
-  claim result == (divisor_count.value() * length > 100 * budget.max_divisors)
-  claim gaps
-    == if result {
-      old gaps + [:too_many_digits(divisor_count, is_fully_factored(factors), length)]
-    } else {
-      old gaps
-    }
-
-  count = divisors.count(factors.map(factor => factor.power))
-  digits = target.decimal().size
-  if not is_less(nat(digits_per_divisor * budget.max_divisors), count.mul(nat(digits))) {
-    return false
-  }
-
-  gaps.push(:too_many_digits(count, factors.all(factor => factor.primality is :prime), digits))
-  true
 }
 
 fn print_total(total: Nat) {
@@ -477,11 +424,11 @@ fn print_solution(number: Nat, powers: [Power]) {
 }
 
 fn find_example(factors: [Factor], target: Nat) -> Example {
-  spec powers = factors.map(factor => factor.power)
+  spec powers = powers_of(factors)
   claim theory.divisor_count(result.value()) == target.value()
   claim if numbers.is_factorization(powers) { result.is_least_with(numbers.product_value(powers)) }
 
-  example = smallest.find(factors.map(factor => factor.power))
+  example = smallest.find(powers_of(factors))
   if not checker.has_count(example.pattern, target) { panic("the example is wrong") }
   proof theory.parts_multiply_to_count(example.primes, example.pattern.parts())
   example

@@ -62,7 +62,9 @@ pub fn invert_count_in(range: Range, target: Product, budget: Budget) -> Verdict
 
   factors = factor_target(noun, target, range, budget.effort)
   var gaps = verdicts.factoring_gaps(factors)
-  if has_too_many_divisors(factors, budget, edit gaps) { return conclude(gaps, :nothing_found) }
+  if limits.find_excess(:count, target.number, factors, budget.max_divisors) is some(excess) {
+    return conclude(gaps + [excess], :nothing_found)
+  }
 
   top = range.to else panic("a divisor count's range has a top")
   source: Source = :any_primes(Assembler(target.number, top))

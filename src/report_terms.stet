@@ -1,10 +1,6 @@
 // The terms that the claims in report.stet use for what was found and printed.
 part of report
 
-spec fn is_fully_factored(factors: [Factor]) -> Bool {
-  every factor in factors { factor.primality is :prime }
-}
-
 // Whether the target is written out in primes, and the prime test has made no mistake.
 spec fn is_given_in_primes(target: Product) -> Bool {
   factoring.is_written_out(target.powers) and decisions_were_right()
@@ -14,8 +10,7 @@ spec fn is_given_in_primes(target: Product) -> Bool {
 // list.
 spec fn has_gap_in_divisors() -> Bool {
   (last factor_target returned factors and not is_fully_factored(factors))
-    or has_too_many_divisors returned true
-    or has_too_many_digits returned true
+    or limits.find_excess returned some(_)
 }
 
 spec fn is_right_answer(function: Function, target: Nat, number: Nat, powers: [Power]) -> Bool {
