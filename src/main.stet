@@ -2,11 +2,12 @@
 import big { Nat }
 import cli
 import io
+import ./cuts { Count }
 import ./factoring { Effort }
 import ./output
 import ./products { Product }
 import ./ranges { Range }
-import ./report { Budget, Count }
+import ./report { Budget }
 import ./verdicts { Verdict }
 
 // Finds every integer with a given totient, divisor sum or divisor count.
@@ -41,8 +42,7 @@ fn main() -> u8 {
   range = read_range(options) catch e { return cli.report(e) }
 
   budget = Budget {
-    limit: options.limit,
-    last: options.last,
+    cut: cuts.from_options(options.limit, options.last),
     effort: options.effort,
     max_divisors: options.max_divisors,
   }

@@ -10,6 +10,7 @@ import ./candidates { Candidate }
 import ./checker { Checker, PatternChecker }
 import ./choices { Choices }
 import ./counting
+import ./cuts { Count, Cut }
 import ./divisors { Divisors }
 import ./factoring { Effort, Factor, Means, is_fully_factored, powers_of }
 import ./functions { Finite, Function }
@@ -28,10 +29,7 @@ import ./smallest { Example }
 import ./theory { Whole, Wholes, is_pattern_for }
 import ./verdicts { Extent, Gap, Verdict, has_no_unsplit_factor }
 
-pub type Count = Int where it >= 1
-
-pub data Budget { limit: Size?, last: Count?, effort: Effort, max_divisors: Size }
-  where limit is none or last is none
+pub data Budget { cut: Cut, effort: Effort, max_divisors: Size }
 
 pub fn invert(function: Finite, target: Product, range: Range, budget: Budget) -> Verdict {
   spec query = Query { function, target: target.number, range }
@@ -53,8 +51,8 @@ pub fn invert(function: Finite, target: Product, range: Range, budget: Budget) -
   }
 
   // What's said of a range is true, and so is what's said under --last.
-  claim if succeeds and decisions_were_right() and (range.is_bounded() or budget.last is not none) {
-    query.bears_out(result, budget)
+  claim if succeeds and decisions_were_right() and (range.is_bounded() or budget.cut is :last(_)) {
+    query.bears_out(result, budget.cut)
   }
 
   claim if succeeds and result is :empty_range and decisions_were_right() { query.is_empty() }
@@ -103,8 +101,8 @@ pub fn invert(function: Finite, target: Product, range: Range, budget: Budget) -
         and any candidates.find returned found { found.unproved.is_empty() })
   }
 
-  claim before print_solutions(limit: limit) { limit == budget.limit }
-  claim if succeeds { budget.allows(print_solution.calls.size) }
+  claim before print_solutions(cut: cut) { cut == budget.cut }
+  claim if succeeds { budget.cut.allows(print_solution.calls.size) }
   claim if succeeds and result is :complete {
     print_solutions returned :all_found or print_range returned :all_found
   }
@@ -119,7 +117,7 @@ pub fn invert(function: Finite, target: Product, range: Range, budget: Budget) -
   claim before conclude(_, extent) {
     (extent is :stopped_at_limit)
         == (print_solutions returned :stopped_at_limit or print_range returned :stopped_at_limit)
-      and budget.could_give(extent)
+      and budget.cut.could_give(extent)
   }
 
   // A target that's written out in primes is never said to have a factor that wasn't split.
@@ -179,14 +177,14 @@ pub fn invert(function: Finite, target: Product, range: Range, budget: Budget) -
   }
 
   if not range.is_bounded() { print_total(total) }
-  if range.is_bounded() or (budget.last is some(most) and is_less(nat(most), total)) {
+  if range.is_bounded() or (budget.cut is :last(most) and is_less(nat(most), total)) {
     source: Source = :candidates(Choices(function, divisors, found.proved))
     extent =
       print_range(Query { function, target: target.number, range }, source, budget, edit gaps)
     return conclude(gaps, extent)
   }
 
-  extent = print_solutions(function, target.number, divisors, found.proved, total, budget.limit)
+  extent = print_solutions(function, target.number, divisors, found.proved, total, budget.cut)
   conclude(gaps, extent)
 }
 
@@ -225,14 +223,15 @@ pub fn invert_count(target: Product, budget: Budget) -> Verdict {
   // It holds no more divisors than --max-divisors.
   claim before Divisors.new(powers) { divisors.count(powers).value() <= budget.max_divisors }
 
-  claim before print_patterns(limit: limit) { limit == budget.limit }
-  claim if budget.limit == 0 { succeeds and result is not :complete }
+  claim before print_patterns(cut: cut) { cut == budget.cut }
+  claim if budget.cut is :counted { succeeds and result is not :complete }
   claim if succeeds { (result is :unresolved) == has_gap_in_divisors() }
 
   // The limit is blamed only if it left something out.
   claim before conclude(_, extent) {
     (extent is :stopped_at_limit)
-      == ((budget.limit == 0 and target.value() > 0) or print_patterns returned :stopped_at_limit)
+      == ((budget.cut is :counted and target.value() > 0)
+        or print_patterns returned :stopped_at_limit)
   }
 
   // A target that's written out in primes is never said to have a factor that wasn't split.
@@ -265,13 +264,13 @@ pub fn invert_count(target: Product, budget: Budget) -> Verdict {
   proof target.number.equals_by_value(one)
   if target.number == one {
     print_total(one)
-    if budget.limit == 0 { return conclude(gaps, :stopped_at_limit) }
+    if budget.cut is :counted { return conclude(gaps, :stopped_at_limit) }
     print_now("1 = 1")
     return conclude(gaps, :all_found)
   }
 
   print_example(find_example(factors, target.number), gaps.is_empty())
-  if budget.limit == 0 { return conclude(gaps, :stopped_at_limit) }
+  if budget.cut is :counted { return conclude(gaps, :stopped_at_limit) }
 
   if limits.find_excess(:count, target.number, factors, budget.max_divisors) is some(excess) {
     return conclude(gaps + [excess], :nothing_found)
@@ -279,7 +278,7 @@ pub fn invert_count(target: Product, budget: Budget) -> Verdict {
 
   divisors = Divisors(powers_of(factors))
   print_now("These are their patterns, for any different primes p1, p2 and so on:")
-  extent = print_patterns(target.number, divisors, budget.limit)
+  extent = print_patterns(target.number, divisors, budget.cut)
   conclude(gaps, extent)
 }
 
@@ -330,13 +329,14 @@ fn print_total(total: Nat) {
   print_now("Found {total} {if total == one { "solution" } else { "solutions" }}.")
 }
 
+// Prints the solutions for no range. A --last only comes here if it leaves nothing out.
 fn print_solutions(
   function: Function,
   target: Nat,
   divisors: Divisors,
   found: [Candidate],
   total: Nat,
-  limit: Size?,
+  cut: Cut,
 ) -> Extent {
   spec are_prime = candidates.has_prime_bases(found)
 
@@ -358,33 +358,35 @@ fn print_solutions(
   }
 
   // It stops early only at the limit, and only if there's more.
-  claim before print_solution(_, _) { limit is not some(most) or print_solution.calls.size < most }
-  claim limit is not some(most) or print_solution.calls.size <= most
+  claim before print_solution(_, _) { cut is :last(_) or cut.allows(print_solution.calls.size + 1) }
+  claim cut is :last(_) or cut.allows(print_solution.calls.size)
   claim if succeeds { result is :all_found | :stopped_at_limit } else { flush_or_fail failed _ }
   claim if succeeds and result is :all_found {
     last Search.next returned none and print_solution.calls.size == total.value()
   }
 
   claim if succeeds and result is :stopped_at_limit {
-    limit is some(most)
-      and print_solution.calls.size == most
-      and (most == 0 or last Search.next returned some(_))
+    cut is :counted
+      or (cut is :first(most)
+        and print_solution.calls.size == most
+        and last Search.next returned some(_))
   }
 
-  if limit == 0 { return :stopped_at_limit }  // Setting up a search takes longer than counting.
+  // Setting up a search takes longer than counting.
+  if cut is :counted { return :stopped_at_limit }
 
   var search = Search(divisors, found), checker = Checker(function, target), shown = 0
   var flushed_at = Clock.monotonic()  // Nothing tells how long the next one will take to find.
   while search.next() is some(powers) {
     invariant checker.accepted.size == shown and print_solution.calls.size == shown
-    invariant limit is not some(most) or shown <= most
+    invariant cut is not :first(most) or shown <= most
     invariant every number in checker.accepted { was_printed(number.value()) }
     invariant every print_solution(number, _) returned _ { checker.accepted.has(number) }
     invariant if are_prime {
       every number in checker.accepted { function.is_solution(number.value(), target.value()) }
     }
 
-    if limit == shown {
+    if cut.stops_after(shown) {
       flush_quietly()
       return :stopped_at_limit
     }
@@ -440,7 +442,8 @@ fn print_example(example: Example, is_smallest: Bool) {
   print_now(example.text())
 }
 
-fn print_patterns(target: Nat, divisors: Divisors, limit: Size?) -> Extent {
+fn print_patterns(target: Nat, divisors: Divisors, cut: Cut) -> Extent {
+  proved require cut is not :counted
   spec is_exact = divisors.is_exact() and divisors.product() == target.value()
 
   // Each line is a pattern in its standard form, and comes after all those before it.
@@ -454,12 +457,12 @@ fn print_patterns(target: Nat, divisors: Divisors, limit: Size?) -> Extent {
   claim if succeeds and result is :all_found and is_exact { covered_every_number(target) }
 
   // It stops early only at the limit, and only if there's more.
-  claim before print_pattern(_) { limit is not some(most) or print_pattern.calls.size < most }
+  claim before print_pattern(_) { cut is not :first(most) or print_pattern.calls.size < most }
   claim if succeeds { print_pattern.calls.size + 1 == Patterns.next.calls.size }
   claim if succeeds { result is not :nothing_found } else { flush_or_fail failed _ }
   claim if succeeds and result is :all_found { last Patterns.next returned none }
   claim if succeeds and result is :stopped_at_limit {
-    limit is some(most) and print_pattern.calls.size == most and last Patterns.next returned some(_)
+    cut is :first(most) and print_pattern.calls.size == most and last Patterns.next returned some(_)
   }
 
   var patterns = Patterns(divisors), checker = PatternChecker(target), shown = 0
@@ -474,7 +477,7 @@ fn print_patterns(target: Nat, divisors: Divisors, limit: Size?) -> Extent {
     }
 
     pattern = patterns.next() else break
-    if limit == shown { return :stopped_at_limit }
+    if cut.stops_after(shown) { return :stopped_at_limit }
     if not checker.accept(pattern) { panic("the search proposed a wrong pattern") }
     print_pattern(pattern)
     shown += 1

@@ -19,7 +19,7 @@ pub fn invert_count_in(range: Range, target: Product, budget: Budget) -> Verdict
   }
 
   // What's said of the range is true.
-  claim if succeeds and decisions_were_right() { query.bears_out(result, budget) }
+  claim if succeeds and decisions_were_right() { query.bears_out(result, budget.cut) }
 
   // A range that's plainly empty is settled without so much as factoring the target.
   claim if query.is_plainly_empty() {
@@ -27,13 +27,13 @@ pub fn invert_count_in(range: Range, target: Product, budget: Budget) -> Verdict
   }
 
   claim (succeeds and result is :no_solution) == (target.value() == 0)
-  claim if succeeds { budget.allows(print_solution.calls.size) }
+  claim if succeeds { budget.cut.allows(print_solution.calls.size) }
   claim if succeeds {
     (result is :unresolved) == (has_gap_in_divisors() or met_a_doubt())
   }
 
   // The option that's blamed is the one that was given.
-  claim before conclude(_, extent) { budget.could_give(extent) }
+  claim before conclude(_, extent) { budget.cut.could_give(extent) }
 
   // A target that's written out in primes is never said to have a factor that wasn't split.
   claim before conclude(gaps, _) {
@@ -85,9 +85,9 @@ fn print_range(query: Query, take source: Source, budget: Budget, edit gaps: Lis
     every print_solution(earlier, _) returned _ { earlier.value() < number.value() }
   }
 
-  claim if succeeds { budget.allows(print_solution.calls.size) }
+  claim if succeeds { budget.cut.allows(print_solution.calls.size) }
   claim if succeeds and is_sound and has_all {
-    not is_resolved() or query.bears_out(verdicts.judge([], result), budget)
+    not is_resolved() or query.bears_out(verdicts.judge([], result), budget.cut)
   }
 
   claim if succeeds {
@@ -97,33 +97,26 @@ fn print_range(query: Query, take source: Source, budget: Budget, edit gaps: Lis
   claim if has_no_unsplit_factor(old gaps) { has_no_unsplit_factor(gaps) }
   claim if old source is :candidates(_) { not met_a_doubt() }
   claim if succeeds {
-    budget.could_give(result) and result is not :nothing_found
+    budget.cut.could_give(result) and result is not :nothing_found
   } else {
     flush_or_fail failed _
   }
 
-  // To count the solutions is to use them all.
-  wanted = budget.last else if budget.limit == 0 { none } else { budget.limit }
-  var listing = Listing(source, query.range, budget.end(), budget.effort, wanted)
-  total = if budget.last is some(most) {
-    print_last(query, edit listing, most)
-  } else if budget.limit == 0 {
-    count_all(query, edit listing)
-  } else {
-    print_first(query, edit listing, budget.limit)
+  (end, wanted) = budget.cut.takes()
+  var listing = Listing(source, query.range, end, budget.effort, wanted)
+  total = match budget.cut {
+    :whole | :first(_) => print_first(query, edit listing, wanted)
+    :last(most) => print_last(query, edit listing, most)
+    :counted => count_all(query, edit listing)
   }
 
   flush_quietly()  // A large listing takes seconds to free.
   gaps.append(listing.unproved.map(number => :unproved_candidate(number)))
-  count = total else return if budget.last is none { :stopped_at_limit } else { :only_last }
+  count = total else return budget.cut.extent()
   proof query.zero_means_empty(count)
   if count == 0 { return :none_in_range }
   print_total_in_range(count)
-  if budget.last is none and budget.limit == 0 { :stopped_at_limit } else { :all_found }
-}
-
-fn Budget.end(self) -> End {
-  if @last is none { :smallest } else { :largest }
+  if budget.cut is :counted { budget.cut.extent() } else { :all_found }
 }
 
 fn count_all(query: Query, edit listing: Listing) -> Int {
@@ -150,7 +143,7 @@ fn count_all(query: Query, edit listing: Listing) -> Int {
 }
 
 // Returns how many it printed, or none if it left some out.
-fn print_first(query: Query, edit listing: Listing, limit: Size?) -> Int? {
+fn print_first(query: Query, edit listing: Listing, limit: Count?) -> Int? {
   spec is_ready = query.is_owed_by(old listing) and old listing.end is :smallest
   spec is_sound = (old listing).is_sound()
   claim before print_solution(number, powers) { query.allows(number, powers, is_sound) }

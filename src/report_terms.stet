@@ -93,23 +93,19 @@ spec fn Query.was_cut(self, count: Int, end: End) -> Bool {
 }
 
 // Whether the verdict, and any total that was given for the range, are true.
-spec fn Query.bears_out(self, verdict: Verdict, budget: Budget) -> Bool {
+spec fn Query.bears_out(self, verdict: Verdict, cut: Cut) -> Bool {
   totals_are_exact = every print_total_in_range(total) returned _ { @has_exactly(total) }
   (verdict is :unresolved or totals_are_exact) and match verdict {
     :complete => @was_printed_whole()
     :empty_range | :no_solution => @is_empty()
-    :limited => (budget.last else budget.limit) is some(count) and @was_cut(count, budget.end())
+    :limited => match cut {
+      :whole => false
+      :first(most) => @was_cut(most, :smallest)
+      :last(most) => @was_cut(most, :largest)
+      :counted => @was_cut(0, :smallest)
+    }
     :unresolved => true
   }
-}
-
-spec fn Budget.allows(self, shown: Int) -> Bool {
-  (@last else @limit) is not some(most) or shown <= most
-}
-
-spec fn Budget.could_give(self, extent: Extent) -> Bool {
-  (extent is not :stopped_at_limit or @limit is not none)
-    and (extent is not :only_last or @last is not none)
 }
 
 // Whether each test of a prime was right, and left no doubt.
