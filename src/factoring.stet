@@ -241,11 +241,7 @@ fn take_out(edit power: Power, divisor: Nat) -> Size {
   times * power.exponent
 }
 
-pub fn powers_of(factors: [Factor]) -> List<Power> {
-  claim result == factors.map(found => found.power)
-
-  factors.map(found => found.power)
-}
+pub fn powers_of(factors: [Factor]) -> List<Power> { factors.map(found => found.power) }
 
 // Returns the factors whose bases are proved to be prime.
 pub fn proved(factors: [Factor]) -> List<Power> {

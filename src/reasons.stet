@@ -7,8 +7,6 @@ import ./numbers { one }
 import ./ranges { Range }
 import ./theory { Whole }
 
-pub fn for_zero(noun: Str) -> Text { "The {noun} of a positive integer is at least 1." }
-
 // Returns a reason that needs no factoring, so it settles a target of any size.
 pub fn at_a_glance(function: Function, target: Nat) -> Text? {
   claim if result is not none { function.never_gives(target.value()) }
@@ -24,7 +22,10 @@ pub fn at_a_glance(function: Function, target: Nat) -> Text? {
   }
 
   proof target.equals_by_value(one)
-  if target.is_zero() { return for_zero(function.noun) }
+  if target.is_zero() {
+    return "The {function.noun} of a positive integer is at least 1."
+  }
+
   if function is :totient and target.is_odd() and target != one {
     return "The totient of 1 or 2 is 1, and every other totient is even."
   }

@@ -70,8 +70,9 @@ pub fn invert(function: Finite, target: Product, range: Range, budget: Budget) -
   }
 
   // With every branch resolved, there are no more solutions than it says that it found.
-  claim every print_total(total) returned _ {
+  claim every print_total(total, scope) returned _ {
     fails
+      or scope is :range
       or result is :unresolved
       or not decisions_were_right()
       or function.has_at_most(total.value(), target.value())
@@ -139,15 +140,9 @@ pub fn invert(function: Finite, target: Product, range: Range, budget: Budget) -
     flush_or_fail failed _ and conclude never called
   }
 
-  if reasons.at_a_glance(function, target.number) is some(reason) {
-    return rule_out(function.noun, target.number, range, reason)
-  }
+  if rule_out(function, target.number, range) is some(verdict) { return verdict }
 
-  if reasons.rules_out_range(function, target.number, range) {
-    return rule_out_range(function.noun, target.number, range)
-  }
-
-  factors = factor_target(function.noun, target, range, budget.effort)
+  factors = factor_target(function, target, range, budget.effort)
   var gaps = verdicts.factoring_gaps(factors)
   if limits.find_excess(function, target.number, factors, budget.max_divisors) is some(excess) {
     return conclude(gaps + [excess], :nothing_found)
@@ -176,7 +171,7 @@ pub fn invert(function: Finite, target: Product, range: Range, budget: Budget) -
     return conclude(gaps, :nothing_found)
   }
 
-  if not range.is_bounded() { print_total(total) }
+  if not range.is_bounded() { print_total(total, :all_numbers) }
   if range.is_bounded() or (budget.cut is :last(most) and is_less(nat(most), total)) {
     source: Source = :candidates(Choices(function, divisors, found.proved))
     extent =
@@ -252,20 +247,19 @@ pub fn invert_count(target: Product, budget: Budget) -> Verdict {
     flush_or_fail failed _ and conclude never called
   }
 
-  noun = Function.count.noun
-  if target.number.is_zero() {
-    return rule_out(noun, target.number, Range {}, reasons.for_zero(noun))
-  }
+  if rule_out(:count, target.number, Range {}) is some(verdict) { return verdict }
 
-  factors = factor_target(noun, target, Range {}, budget.effort)
+  factors = factor_target(:count, target, Range {}, budget.effort)
   gaps = verdicts.factoring_gaps(factors)
 
   // Any other target is above 1, which is slow to prove without this step.
   proof target.number.equals_by_value(one)
+
+  // Only 1 has one divisor. It has no primes to make a pattern of, so it's listed as a solution.
   if target.number == one {
-    print_total(one)
+    print_total(one, :all_numbers)
     if budget.cut is :counted { return conclude(gaps, :stopped_at_limit) }
-    print_now("1 = 1")
+    print_solution(one, [])
     return conclude(gaps, :all_found)
   }
 
@@ -282,7 +276,7 @@ pub fn invert_count(target: Product, budget: Budget) -> Verdict {
   conclude(gaps, extent)
 }
 
-fn heading(noun: Str, target: Nat) -> Text { "Numbers whose {noun} is {target}" }
+fn heading(function: Function, target: Nat) -> Text { "Numbers whose {function.noun} is {target}" }
 
 fn print_bounds(range: Range) {
   match (range.from, range.to) {
@@ -293,21 +287,26 @@ fn print_bounds(range: Range) {
   }
 }
 
-fn rule_out(noun: Str, target: Nat, range: Range, reason: Str) -> Verdict {
-  Console.print(heading(noun, target))
+// Gives the whole answer, if the target or its range can be ruled out with no factoring. A target's
+// own reason comes first.
+fn rule_out(function: Function, target: Nat, range: Range) -> Verdict? {
+  reason = reasons.at_a_glance(function, target)
+  if reason is none and not reasons.rules_out_range(function, target, range) { return none }
+
+  Console.print(heading(function, target))
   print_bounds(range)
-  Console.print(reason)
+  line = reason else return conclude([], :none_in_range)
+  Console.print(line)
   conclude([], :nothing_found)
 }
 
-fn rule_out_range(noun: Str, target: Nat, range: Range) -> Verdict {
-  Console.print(heading(noun, target))
-  print_bounds(range)
-  conclude([], :none_in_range)
-}
-
 // Also prints the heading, which shows the factors, and the range.
-fn factor_target(noun: Str, target: Product, range: Range, effort: Effort) -> List<Factor> {
+fn factor_target(
+  function: Function,
+  target: Product,
+  range: Range,
+  effort: Effort,
+) -> List<Factor> {
   claim numbers.product_value(powers_of(result)) == target.value()
   claim if is_fully_factored(result) and decisions_were_right() {
     numbers.is_factorization(powers_of(result))
@@ -320,13 +319,19 @@ fn factor_target(noun: Str, target: Product, range: Range, effort: Effort) -> Li
   factors = factoring.factor_product(target.powers, effort)
   factored = product_text(powers_of(factors))
   ending = if factored == "{target.number}" { "" } else { " = {factored}" }
-  print_now(heading(noun, target.number) + ending)
+  print_now(heading(function, target.number) + ending)
   print_bounds(range)
   factors
 }
 
-fn print_total(total: Nat) {
-  print_now("Found {total} {if total == one { "solution" } else { "solutions" }}.")
+// What a total counts the solutions of.
+table Scope   | ending: Str {
+  all_numbers | ""
+  range       | " in the range"
+}
+
+fn print_total(total: Nat, scope: Scope) {
+  print_now("Found {total} {if total == one { "solution" } else { "solutions" }}{scope.ending}.")
 }
 
 // Prints the solutions for no range. A --last only comes here if it leaves nothing out.

@@ -51,16 +51,9 @@ pub fn invert_count_in(range: Range, target: Product, budget: Budget) -> Verdict
     flush_or_fail failed _ and conclude never called
   }
 
-  noun = Function.count.noun
-  if target.number.is_zero() {
-    return rule_out(noun, target.number, range, reasons.for_zero(noun))
-  }
+  if rule_out(:count, target.number, range) is some(verdict) { return verdict }
 
-  if reasons.rules_out_range(:count, target.number, range) {
-    return rule_out_range(noun, target.number, range)
-  }
-
-  factors = factor_target(noun, target, range, budget.effort)
+  factors = factor_target(:count, target, range, budget.effort)
   var gaps = verdicts.factoring_gaps(factors)
   if limits.find_excess(:count, target.number, factors, budget.max_divisors) is some(excess) {
     return conclude(gaps + [excess], :nothing_found)
@@ -79,7 +72,8 @@ fn print_range(query: Query, take source: Source, budget: Budget, edit gaps: Lis
     if query.wants(n.value) { (old source).can_find(n.value) }
   }
 
-  claim never uses Console except [print_solution, print_total_in_range]
+  claim never uses Console except [print_solution, print_total]
+  claim before print_total(_, scope) { scope is :range }
   claim before print_solution(number, powers) { query.allows(number, powers, is_sound) }
   claim before print_solution(number, _) {
     every print_solution(earlier, _) returned _ { earlier.value() < number.value() }
@@ -115,7 +109,7 @@ fn print_range(query: Query, take source: Source, budget: Budget, edit gaps: Lis
   count = total else return budget.cut.extent()
   proof query.zero_means_empty(count)
   if count == 0 { return :none_in_range }
-  print_total_in_range(count)
+  print_total(nat(count), :range)
   if budget.cut is :counted { budget.cut.extent() } else { :all_found }
 }
 
@@ -284,8 +278,4 @@ fn is_answer(edit checker: Checker, range: Range, find: Find) -> Bool {
   }
 
   true
-}
-
-fn print_total_in_range(total: Int) {
-  print_now("Found {total} {if total == 1 { "solution" } else { "solutions" }} in the range.")
 }

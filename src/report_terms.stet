@@ -94,7 +94,10 @@ spec fn Query.was_cut(self, count: Int, end: End) -> Bool {
 
 // Whether the verdict, and any total that was given for the range, are true.
 spec fn Query.bears_out(self, verdict: Verdict, cut: Cut) -> Bool {
-  totals_are_exact = every print_total_in_range(total) returned _ { @has_exactly(total) }
+  totals_are_exact = every print_total(total, scope) returned _ {
+    scope is :all_numbers or @has_exactly(total.value())
+  }
+
   (verdict is :unresolved or totals_are_exact) and match verdict {
     :complete => @was_printed_whole()
     :empty_range | :no_solution => @is_empty()
