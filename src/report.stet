@@ -1,7 +1,9 @@
 // Answers one question from start to end, and prints the answer as it goes.
 //
-// Only solutions begin with a digit, and only patterns with p1, so that a script can pick them out.
-part proofs/report, report_ranges, report_terms
+// This file has the steps of each kind of question, and the claims that a user relies on. The loops
+// that print a list are in report_lists.stet and report_ranges.stet, and the wording of a line is
+// in report_lines.stet.
+part proofs/report, report_lines, report_lists, report_ranges, report_terms
 
 import big { Nat }
 import io
@@ -276,17 +278,6 @@ pub fn invert_count(target: Product, budget: Budget) -> Verdict {
   conclude(gaps, extent)
 }
 
-fn heading(function: Function, target: Nat) -> Text { "Numbers whose {function.noun} is {target}" }
-
-fn print_bounds(range: Range) {
-  match (range.from, range.to) {
-    (some(low), some(high)) => print_now("Only those from {low} to {high}.")
-    (some(low), none) => print_now("Only those from {low} up.")
-    (none, some(high)) => print_now("Only those up to {high}.")
-    (none, none) => {}
-  }
-}
-
 // Gives the whole answer, if the target or its range can be ruled out with no factoring. A target's
 // own reason comes first.
 fn rule_out(function: Function, target: Nat, range: Range) -> Verdict? {
@@ -317,117 +308,9 @@ fn factor_target(
   }
 
   factors = factoring.factor_product(target.powers, effort)
-  factored = product_text(powers_of(factors))
-  ending = if factored == "{target.number}" { "" } else { " = {factored}" }
-  print_now(heading(function, target.number) + ending)
+  print_now(factored_heading(function, target.number, powers_of(factors)))
   print_bounds(range)
   factors
-}
-
-// What a total counts the solutions of.
-table Scope   | ending: Str {
-  all_numbers | ""
-  range       | " in the range"
-}
-
-fn print_total(total: Nat, scope: Scope) {
-  print_now("Found {total} {if total == one { "solution" } else { "solutions" }}{scope.ending}.")
-}
-
-// Prints the solutions for no range. A --last only comes here if it leaves nothing out.
-fn print_solutions(
-  function: Function,
-  target: Nat,
-  divisors: Divisors,
-  found: [Candidate],
-  total: Nat,
-  cut: Cut,
-) -> Extent {
-  spec are_prime = candidates.has_prime_bases(found)
-
-  // Each line is a solution with its factorization, and is above all those before it.
-  claim never uses Console except [print_solution]
-  claim before print_solution(number, powers) {
-    if are_prime { is_right_answer(function, target, number, powers) }
-  }
-
-  claim before print_solution(number, _) {
-    every print_solution(earlier, _) returned _ { earlier.value() < number.value() }
-  }
-
-  claim if succeeds
-      and result is :all_found
-      and are_prime
-      and function.has_at_most(total.value(), target.value()) {
-    printed_every_solution(function, target)
-  }
-
-  // It stops early only at the limit, and only if there's more.
-  claim before print_solution(_, _) { cut is :last(_) or cut.allows(print_solution.calls.size + 1) }
-  claim cut is :last(_) or cut.allows(print_solution.calls.size)
-  claim if succeeds { result is :all_found | :stopped_at_limit } else { flush_or_fail failed _ }
-  claim if succeeds and result is :all_found {
-    last Search.next returned none and print_solution.calls.size == total.value()
-  }
-
-  claim if succeeds and result is :stopped_at_limit {
-    cut is :counted
-      or (cut is :first(most)
-        and print_solution.calls.size == most
-        and last Search.next returned some(_))
-  }
-
-  // Setting up a search takes longer than counting.
-  if cut is :counted { return :stopped_at_limit }
-
-  var search = Search(divisors, found), checker = Checker(function, target), shown = 0
-  var flushed_at = Clock.monotonic()  // Nothing tells how long the next one will take to find.
-  while search.next() is some(powers) {
-    invariant checker.accepted.size == shown and print_solution.calls.size == shown
-    invariant cut is not :first(most) or shown <= most
-    invariant every number in checker.accepted { was_printed(number.value()) }
-    invariant every print_solution(number, _) returned _ { checker.accepted.has(number) }
-    invariant if are_prime {
-      every number in checker.accepted { function.is_solution(number.value(), target.value()) }
-    }
-
-    if cut.stops_after(shown) {
-      flush_quietly()
-      return :stopped_at_limit
-    }
-
-    number = checker.accept(powers) else panic("the search proposed a wrong answer")
-    print_solution(number, powers)
-    shown += 1
-    output.pace_by_clock_or_fail(shown, edit flushed_at)
-  }
-
-  flush_quietly()  // A large search takes seconds to free.
-  if nat(shown) != total { panic("the search and the count disagree") }
-
-  // There are as many different solutions here as there can be, however the search found them.
-  prove every n: Whole {
-    if are_prime
-        and function.has_at_most(total.value(), target.value())
-        and function.is_solution(n.value, target.value()) {
-      was_printed(n.value)
-    }
-  } by {
-    functions.full_list_has(
-      function,
-      target.value(),
-      checker.accepted.map(number => number.value()),
-      n.value,
-    )
-  }
-
-  :all_found
-}
-
-fn print_solution(number: Nat, powers: [Power]) {
-  claim io.printed() == "{number} = {product_text(powers)}\n".bytes
-
-  Console.print("{number} = {product_text(powers)}")
 }
 
 fn find_example(factors: [Factor], target: Nat) -> Example {
@@ -439,78 +322,4 @@ fn find_example(factors: [Factor], target: Nat) -> Example {
   if not checker.has_count(example.pattern, target) { panic("the example is wrong") }
   proof theory.parts_multiply_to_count(example.primes, example.pattern.parts())
   example
-}
-
-fn print_example(example: Example, is_smallest: Bool) {
-  description = if is_smallest { "The smallest is" } else { "The smallest that was found is" }
-  Console.print("There are infinitely many. {description}:")
-  print_now(example.text())
-}
-
-fn print_patterns(target: Nat, divisors: Divisors, cut: Cut) -> Extent {
-  proved require cut is not :counted
-  spec is_exact = divisors.is_exact() and divisors.product() == target.value()
-
-  // Each line is a pattern in its standard form, and comes after all those before it.
-  claim never uses Console except [print_pattern]
-  claim before print_pattern(pattern) { is_pattern_for(pattern.parts(), target.value()) }
-  claim before print_pattern(pattern) {
-    every print_pattern(earlier) returned _ { earlier.parts() < pattern.parts() }
-  }
-
-  claim if succeeds and result is :all_found and is_exact { printed_every_pattern(target) }
-  claim if succeeds and result is :all_found and is_exact { covered_every_number(target) }
-
-  // It stops early only at the limit, and only if there's more.
-  claim before print_pattern(_) { cut is not :first(most) or print_pattern.calls.size < most }
-  claim if succeeds { print_pattern.calls.size + 1 == Patterns.next.calls.size }
-  claim if succeeds { result is not :nothing_found } else { flush_or_fail failed _ }
-  claim if succeeds and result is :all_found { last Patterns.next returned none }
-  claim if succeeds and result is :stopped_at_limit {
-    cut is :first(most) and print_pattern.calls.size == most and last Patterns.next returned some(_)
-  }
-
-  var patterns = Patterns(divisors), checker = PatternChecker(target), shown = 0
-  var flushed_at = Clock.monotonic()  // Nothing tells how long the next one will take to find.
-  loop {
-    invariant checker.target == target and print_pattern.calls.size == shown
-    invariant every print_pattern(pattern) returned _ { checker.accepted.has(pattern) }
-    invariant every parts: Wholes {
-      if is_exact and is_pattern_for(parts.values, target.value()) {
-        patterns.owes(parts.values) or was_printed_as_pattern(parts.values)
-      }
-    }
-
-    pattern = patterns.next() else break
-    if cut.stops_after(shown) { return :stopped_at_limit }
-    if not checker.accept(pattern) { panic("the search proposed a wrong pattern") }
-    print_pattern(pattern)
-    shown += 1
-    output.pace_by_clock_or_fail(shown, edit flushed_at)
-  }
-
-  prove every n: Whole {
-    if is_exact and n.value > 0 and theory.divisor_count(n.value) == target.value() {
-      any print_pattern(pattern) returned _ { theory.fits_pattern(n.value, pattern.parts()) }
-    }
-  } by {
-    theory.every_number_has_a_pattern(n.value)
-  }
-
-  :all_found
-}
-
-fn print_pattern(pattern: Pattern) {
-  claim io.printed() == "{pattern.text()}\n".bytes
-
-  Console.print(pattern.text())
-}
-
-fn conclude(gaps: [Gap], extent: Extent) -> Verdict {
-  claim result == verdicts.judge(gaps, extent)
-  claim io.printed() == verdicts.closing_lines(gaps, extent).flat_map(line => "{line}\n".bytes)
-
-  for line in verdicts.closing_lines(gaps, extent) { Console.print(line) }
-  flush_quietly()
-  verdicts.judge(gaps, extent)
 }
