@@ -84,7 +84,7 @@ fn answer(question: Question, target: Product, range: Range, budget: Budget) -> 
   verdict = match question {
     :totient(_) => report.invert(:totient, target, range, budget)
     :sum(_) => report.invert(:sum, target, range, budget)
-    :count(_) if range.is_bounded() => report.invert_count_in(range, target, budget)
+    :count(_) if range.is_bounded() => report.invert_count_in(target, range, budget)
     :count(_) => report.invert_count(target, budget)
   }
 

@@ -3,69 +3,6 @@ part of report
 
 data Query { function: Function, target: Nat, range: Range }
 
-// With a top to the range, a divisor count has finitely many solutions, so they can be listed.
-pub fn invert_count_in(range: Range, target: Product, budget: Budget) -> Verdict {
-  spec query = Query { function: :count, target: target.number, range }
-
-  // Every answer gives exactly the target, lies in the range, and comes with its factorization.
-  claim before print_solution(number, powers) {
-    range.holds(number.value())
-      and if decisions_were_right() { is_right_answer(:count, target.number, number, powers) }
-  }
-
-  // Every answer appears once, in increasing order.
-  claim before print_solution(number, _) {
-    every print_solution(earlier, _) returned _ { earlier.value() < number.value() }
-  }
-
-  // What's said of the range is true.
-  claim if succeeds and decisions_were_right() { query.bears_out(result, budget.cut) }
-
-  // A range that's plainly empty is settled without so much as factoring the target.
-  claim if query.is_plainly_empty() {
-    factor_target never called and succeeds and result is :empty_range
-  }
-
-  claim (succeeds and result is :no_solution) == (target.value() == 0)
-  claim if succeeds { budget.cut.allows(print_solution.calls.size) }
-  claim if succeeds {
-    (result is :unresolved) == (has_gap_in_divisors() or met_a_doubt())
-  }
-
-  // The option that's blamed is the one that was given.
-  claim before conclude(_, extent) { budget.cut.could_give(extent) }
-
-  // A target that's written out in primes is never said to have a factor that wasn't split.
-  claim before conclude(gaps, _) {
-    if is_given_in_primes(target) { has_no_unsplit_factor(gaps) }
-  }
-
-  // No line is held back when the search begins, or while its memory is freed.
-  claim before print_range(_, _, _, _) { is_all_sent() }
-  claim if succeeds { is_all_sent() }
-
-  // It ends with a verdict, unless its output was lost.
-  claim if succeeds {
-    conclude.calls.size == 1 and last conclude returned verdict and verdict == result
-  } else {
-    flush_or_fail failed _ and conclude never called
-  }
-
-  if rule_out(:count, target.number, range) is some(verdict) { return verdict }
-
-  factors = factor_target(:count, target, range, budget.effort)
-  var gaps = verdicts.factoring_gaps(factors)
-  if limits.find_excess(:count, target.number, factors, budget.max_divisors) is some(excess) {
-    return conclude(gaps + [excess], :nothing_found)
-  }
-
-  top = range.to else panic("a divisor count's range has a top")
-  source: Source = :any_primes(Assembler(target.number, top))
-  extent =
-    print_range(Query { function: :count, target: target.number, range }, source, budget, edit gaps)
-  conclude(gaps, extent)
-}
-
 fn print_range(query: Query, take source: Source, budget: Budget, edit gaps: List<Gap>) -> Extent {
   spec is_sound = (old source).is_sound()
   spec has_all = every n: Whole {
