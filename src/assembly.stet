@@ -1,5 +1,8 @@
 // Assembles the numbers in a range that have a given divisor count.
 //
+// This is the search for `count` with a range. Any prime could contribute to a divisor count, so it
+// has no list of candidates, and shares nothing with range_search.stet but the shortlist it fills.
+//
 // A number is built from its smallest prime up, and each exponent plus one is a part of the count.
 // A branch ends as soon as the least number that it could lead to is above the range. The largest
 // prime is then sought only among the bases that put the number in the range.
@@ -25,7 +28,7 @@ const sieved_limit = 1 << 24
 const floor_bits = 12
 
 // A part to give the next prime, and a bound on the numbers that it leads to.
-data Choice { part: Int, least: Nat }
+data PartChoice { part: Int, least: Nat }
 
 pub type Assembler {
   pub readonly target: Nat,
@@ -177,7 +180,7 @@ fn Assembler.choices_of(
   left: Nat,
   prime: Int,
   end: End,
-) -> List<Choice> {
+) -> List<PartChoice> {
   proved require prime > 1 and every part in parts { part > 1 and is_divisor(part, left.value()) }
   claim @is_like(old self) and every choice in result { parts.has(choice.part) }
   claim every n: Whole {
@@ -186,7 +189,7 @@ fn Assembler.choices_of(
     }
   }
 
-  var choices = List<Choice>()
+  var choices = List<PartChoice>()
   for at, part in parts {
     invariant every n: Whole {
       if fits(n.value, left.value(), prime) and parts[..at].has(first_exponent(n.value) + 1) {
@@ -194,7 +197,7 @@ fn Assembler.choices_of(
       }
     }
 
-    choices.push(Choice { part, least: product.mul(@bound_with(part, left, prime)) })
+    choices.push(PartChoice { part, least: product.mul(@bound_with(part, left, prime)) })
   }
 
   if end is :smallest { choices.sort_with((a, b) => is_less(a.least, b.least)) }

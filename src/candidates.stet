@@ -272,3 +272,14 @@ fn powers_of(prime: Nat, rank: Size, function: Function, divisors: Divisors) -> 
     power.exponent += 1
   }
 }
+
+// Returns, for each divisor, the indexes of the candidates that have it as their share.
+pub fn group_by_share(candidates: [Candidate], divisors: Divisors) -> List<List<Size>> {
+  claim every index in 0..candidates.size {
+    result.get(candidates[index].share) is some(indexes) and indexes.has(index)
+  }
+
+  var groups = List.filled(divisors.values.size, List<Size>())
+  for index, candidate in candidates { groups[candidate.share].push(index) }
+  groups
+}

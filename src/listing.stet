@@ -4,7 +4,7 @@
 import big { Nat }
 import ./assembly { Assembler }
 import ./candidates
-import ./choices { Choices }
+import ./range_search { RangeSearch }
 import ./factoring { Effort, Means }
 import ./numbers
 import ./proving { decisions_were_right }
@@ -16,17 +16,17 @@ import ./theory { Whole }
 const max_first_room = 1024
 const max_room = 1 << 18
 
-pub type Source = candidates(Choices) | any_primes(Assembler)
+pub type Source = candidates(RangeSearch) | any_primes(Assembler)
 
 pub spec fn Source.can_find(self, n: Int) -> Bool {
   match self {
-    :candidates(choices) => choices.can_find(n)
+    :candidates(search) => search.can_find(n)
     :any_primes(assembler) => assembler.can_find(n)
   }
 }
 
 pub spec fn Source.is_sound(self) -> Bool {
-  self is not :candidates(choices) or candidates.has_prime_bases(choices.candidates)
+  self is not :candidates(search) or candidates.has_prime_bases(search.candidates)
 }
 
 pub type Listing {
@@ -151,7 +151,7 @@ fn Listing.refill(edit self, range: Range) {
 
   var shortlist = Shortlist(range, @end, @room)
   match edit @source {
-    :candidates(choices) => choices.gather(edit shortlist)
+    :candidates(search) => search.gather(edit shortlist)
     :any_primes(assembler) => assembler.gather(edit shortlist)
   }
 

@@ -19,7 +19,8 @@ test "no solution is lost or repeated between batches" {
   function = each(fixtures.finite_functions)
   divisors = fixtures.divisors_of(1440)
   found = fixtures.candidates_of(function, divisors)
-  var listing = Listing(:candidates(Choices(function, divisors, found)), Range {}, end, 0, wanted)
+  var listing =
+    Listing(:candidates(RangeSearch(function, divisors, found)), Range {}, end, 0, wanted)
   expect drain(edit listing) == in_order(fixtures.scan(function)[1440], end)
 
   range = Range { from: nat(61), to: nat(20_000) }

@@ -10,7 +10,7 @@ import io
 import ./assembly { Assembler }
 import ./candidates { Candidate }
 import ./checker { Checker, PatternChecker }
-import ./choices { Choices }
+import ./range_search { RangeSearch }
 import ./counting
 import ./cuts { Count, Cut }
 import ./divisors { Divisors }
@@ -25,7 +25,7 @@ import ./products { Product }
 import ./proving { decisions_were_right }
 import ./ranges { End, Range }
 import ./reasons
-import ./search { Search }
+import ./ordered_search { OrderedSearch }
 import ./shortlist { Find }
 import ./smallest { Example }
 import ./theory { Whole, Wholes, is_pattern_for }
@@ -131,8 +131,8 @@ pub fn invert(function: Finite, target: Product, range: Range, budget: Budget) -
 
   // No line is held back when a stage of the work begins, or while its memory is freed.
   claim before Divisors.new(_) { is_all_sent() }
-  claim before Search.new(_, _) { is_all_sent() }
-  claim before Choices.new(_, _, _) { is_all_sent() }
+  claim before OrderedSearch.new(_, _) { is_all_sent() }
+  claim before RangeSearch.new(_, _, _) { is_all_sent() }
   claim before conclude(_, extent) { extent is :nothing_found or is_all_sent() }
   claim if succeeds { is_all_sent() }
 
@@ -176,7 +176,7 @@ pub fn invert(function: Finite, target: Product, range: Range, budget: Budget) -
 
   if not range.is_bounded() { print_total(total, :all_numbers) }
   if range.is_bounded() or (budget.cut is :last(most) and is_less(nat(most), total)) {
-    source: Source = :candidates(Choices(function, divisors, found.proved))
+    source: Source = :candidates(RangeSearch(function, divisors, found.proved))
     extent =
       print_range(Query { function, target: target.number, range }, source, budget, edit gaps)
     return conclude(gaps, extent)

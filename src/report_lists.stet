@@ -34,20 +34,20 @@ fn print_solutions(
   claim cut is :last(_) or cut.allows(print_solution.calls.size)
   claim if succeeds { result is :all_found | :stopped_at_limit } else { flush_or_fail failed _ }
   claim if succeeds and result is :all_found {
-    last Search.next returned none and print_solution.calls.size == total.value()
+    last OrderedSearch.next returned none and print_solution.calls.size == total.value()
   }
 
   claim if succeeds and result is :stopped_at_limit {
     cut is :counted
       or (cut is :first(most)
         and print_solution.calls.size == most
-        and last Search.next returned some(_))
+        and last OrderedSearch.next returned some(_))
   }
 
   // Setting up a search takes longer than counting.
   if cut is :counted { return :stopped_at_limit }
 
-  var search = Search(divisors, found), checker = Checker(function, target), shown = 0
+  var search = OrderedSearch(divisors, found), checker = Checker(function, target), shown = 0
   var flushed_at = Clock.monotonic()  // Nothing tells how long the next one will take to find.
   while search.next() is some(powers) {
     invariant checker.accepted.size == shown and print_solution.calls.size == shown

@@ -14,7 +14,7 @@ spec fn is_lower_bound(bound: Int, count: Int, floor: Int) -> Bool {
 }
 
 // Whether one of the choices has n's first part, and a bound that holds for `product` times n.
-spec fn is_led_to(n: Int, product: Int, choices: [Choice]) -> Bool {
+spec fn is_led_to(n: Int, product: Int, choices: [PartChoice]) -> Bool {
   any choice in choices {
     choice.part == first_exponent(n) + 1 and choice.least.value() <= product * n
   }

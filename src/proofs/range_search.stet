@@ -1,5 +1,5 @@
 // Why the search of a range passes over no solution.
-part of choices
+part of range_search
 
 // What a search is for, and what it has to work with.
 spec data Setup { function: Function, divisors: Divisors, candidates: [Candidate] }

@@ -9,13 +9,13 @@ test "the solutions nearest to each end of a range are those that a scan finds" 
   for target in 1..=fixtures.max_scanned_target {
     divisors = fixtures.divisors_of(target)
     found = fixtures.candidates_of(function, divisors)
-    var choices = Choices(function, divisors, found)
+    var search = RangeSearch(function, divisors, found)
     all = scanned.get(target) else continue
     for skipped in 0..all.size {
       // The bounds fall on a solution, and just inside one.
       for (from, to) in [(all[skipped], all[all.size - 1] - 1), (all[0] + 1, all[skipped])] {
         var shortlist = Shortlist(Range { from: nat(from), to: nat(to) }, end, 3)
-        choices.gather(edit shortlist)
+        search.gather(edit shortlist)
         fixtures.expect_nearest(shortlist, 3, all.filter(n => from <= n <= to))
       }
     }

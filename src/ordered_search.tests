@@ -6,7 +6,7 @@ import ./numbers { nat }
 fn solutions(function: Finite, target: Int) -> List<Nat> {
   divisors = fixtures.divisors_of(target)
   candidates = fixtures.candidates_of(function, divisors)
-  var search = Search(divisors, candidates), found = List<Nat>()
+  var search = OrderedSearch(divisors, candidates), found = List<Nat>()
   while search.next() is some(powers) { found.push(numbers.product(powers)) }
   expect nat(found.size) == counting.count(divisors, candidates)
   found

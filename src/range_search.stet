@@ -1,12 +1,17 @@
-// Combines candidates into the solutions that lie in a range.
+// Finds the solutions of a totient or a divisor sum that lie in a range.
 //
-// A solution is built from its smallest prime up, since the small primes all but settle its size. A
-// first pass finds the least and the greatest number that make each divisor from the primes above
-// each rank. So the search never enters a branch that's dead, or that's wholly outside the range.
-part proofs/choices
+// This is the search for --from, --to and --last. Unlike ordered_search.stet, it bounds each branch
+// on both sides, and is proved to miss nothing. It offers its solutions to a shortlist in any
+// order, and listing.stet puts them in order.
+//
+// A solution is built from its smallest prime up, since the small primes all but settle its size,
+// so ranks rise along a branch. A first pass finds the least and the greatest number that make each
+// divisor from the primes above each rank. So the search never enters a branch that's dead, or
+// that's wholly outside the range.
+part proofs/range_search
 
 import big { Nat }
-import ./candidates { Candidate, are_in_order }
+import ./candidates { Candidate, are_in_order, group_by_share }
 import ./counting
 import ./divisors { Divisors, Position }
 import ./functions { Function }
@@ -21,7 +26,7 @@ data Record { rank: Int, number: Nat }
 // One way to go on from a divisor that's left to make, and the bounds of what it leads to.
 data Choice { candidate: Size, rank: Size, least: Nat, greatest: Nat }
 
-pub type Choices {
+pub type RangeSearch {
   pub readonly function: ProofOnly<Function>,
   pub readonly divisors: read Divisors,
   pub readonly candidates: [Candidate],
@@ -42,28 +47,30 @@ pub type Choices {
   }
 
 // Whether n is a solution, and the candidates are all there to find it.
-pub spec fn Choices.can_find(self, n: Int) -> Bool {
+pub spec fn RangeSearch.can_find(self, n: Int) -> Bool {
   candidates.are_all_for(@candidates, @function, @divisors)
     and are_in_order(@candidates)
     and @function.is_solution(n, @divisors.product())
 }
 
-pub spec fn Choices.is_like(self, other: Choices) -> Bool {
+pub spec fn RangeSearch.is_like(self, other: RangeSearch) -> Bool {
   @function == other.function
     and identical(@divisors, other.divisors)
     and @candidates == other.candidates
 }
 
-pub fn Choices.new(function: Function, divisors: Divisors, candidates: [Candidate]) -> Choices {
+pub fn RangeSearch.new(
+  function: Function,
+  divisors: Divisors,
+  candidates: [Candidate],
+) -> RangeSearch {
   claim result.function == function and result.candidates == candidates
   claim identical(result.divisors, divisors)
 
-  var by_share = List.filled(divisors.values.size, List<Size>())
-  for index, candidate in candidates { by_share[candidate.share].push(index) }
-
+  by_share = group_by_share(candidates, divisors)
   least = find_records(divisors, candidates, :smallest)
   greatest = find_records(divisors, candidates, :largest)
-  Choices {
+  RangeSearch {
     function: proof_only(function),
     divisors,
     candidates,
@@ -75,7 +82,7 @@ pub fn Choices.new(function: Function, divisors: Divisors, candidates: [Candidat
 }
 
 // Offers the shortlist every solution that's in its range.
-pub fn Choices.gather(edit self, edit shortlist: Shortlist) {
+pub fn RangeSearch.gather(edit self, edit shortlist: Shortlist) {
   claim @is_like(old self) and shortlist.follows(old shortlist)
   claim every n: Whole {
     if @can_find(n.value) { shortlist.settles(n.value) }
@@ -93,7 +100,7 @@ pub fn Choices.gather(edit self, edit shortlist: Shortlist) {
 }
 
 // Tries each way to make the divisor at `left` from primes above `rank`. `product` is `chosen`'s.
-fn Choices.explore(
+fn RangeSearch.explore(
   edit self,
   edit shortlist: Shortlist,
   edit chosen: List<Power>,
@@ -167,7 +174,7 @@ fn Choices.explore(
 
 // Returns the live choices for a divisor. The nearest to `end` come first, so that the shortlist
 // narrows soon.
-fn Choices.choices_at(edit self, position: Position, end: End) -> Frozen<List<Choice>> {
+fn RangeSearch.choices_at(edit self, position: Position, end: End) -> Frozen<List<Choice>> {
   claim @is_like(old self)
   claim setup_of(@function, @divisors, @candidates).has_all_choices(result, position)
 
@@ -190,7 +197,7 @@ fn Choices.choices_at(edit self, position: Position, end: End) -> Frozen<List<Ch
 }
 
 // Returns none if the candidate at `index` is a dead end.
-fn Choices.choice_of(self, index: Size, position: Position) -> Choice? {
+fn RangeSearch.choice_of(self, index: Size, position: Position) -> Choice? {
   spec setup = setup_of(@function, @divisors, @candidates)
   claim every n: Whole {
     if n.value > 1 and setup.makes(n.value, position) and setup.lead(n.value) == index {
