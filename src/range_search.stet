@@ -30,10 +30,12 @@ pub type RangeSearch {
   pub readonly function: ProofOnly<Function>,
   pub readonly divisors: read Divisors,
   pub readonly candidates: [Candidate],
-  by_share: List<List<Size>>,                   // The candidates that have each divisor as a share.
-  least: List<List<Record>>,                    // For each divisor, by falling rank and number.
-  greatest: List<List<Record>>,                 // The same, but by rising number.
-  listed: Map<Position, Frozen<List<Choice>>>,  // For each divisor that's been reached.
+  by_share: List<List<Size>>,    // The candidates that have each divisor as a share.
+  least: List<List<Record>>,     // For each divisor, by falling rank and number.
+  greatest: List<List<Record>>,  // The same, but by rising number.
+
+  // For each divisor that's been reached, in the order for the end that it was reached from.
+  listed: Map<(Position, End), Frozen<List<Choice>>>,
 }
   claim every index in 0..@candidates.size {
     @by_share.get(@candidates[index].share) is some(indexes) and indexes.has(index)
@@ -42,8 +44,8 @@ pub type RangeSearch {
     setup_of(@function, @divisors, @candidates).has_all_records(@least, :smallest)
       and setup_of(@function, @divisors, @candidates).has_all_records(@greatest, :largest)
   }
-  claim every position, choices in @listed {
-    setup_of(@function, @divisors, @candidates).has_all_choices(choices, position)
+  claim every key, choices in @listed {
+    setup_of(@function, @divisors, @candidates).has_all_choices(choices, key.0)
   }
 
 // Whether n is a solution, and the candidates are all there to find it.
@@ -178,7 +180,7 @@ fn RangeSearch.choices_at(edit self, position: Position, end: End) -> Frozen<Lis
   claim @is_like(old self)
   claim setup_of(@function, @divisors, @candidates).has_all_choices(result, position)
 
-  if @listed.get(position) is some(known) { return known }
+  if @listed.get((position, end)) is some(known) { return known }
 
   indexes = @divisors.dividing(position).flat_map(share => @by_share[share])
   var choices = indexes.filter_map(index => @choice_of(index, position))
@@ -192,7 +194,7 @@ fn RangeSearch.choices_at(edit self, position: Position, end: End) -> Frozen<Lis
   }
 
   listed = Frozen.of(choices)
-  @listed[position] = listed
+  @listed[(position, end)] = listed
   listed
 }
 

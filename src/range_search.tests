@@ -21,3 +21,16 @@ test "the solutions nearest to each end of a range are those that a scan finds" 
     }
   }
 }
+
+test "the nearest choices come first, whichever end was asked for before" {
+  divisors = fixtures.divisors_of(1440)
+  found = fixtures.candidates_of(:totient, divisors)
+  var search = RangeSearch(:totient, divisors, found)
+  for end in End.all {
+    choices = search.choices_at(divisors.whole(), end)
+    expect choices.size > 2
+    for at in 1..choices.size {
+      expect not end.is_nearer(choices[at].nearest(end), choices[at - 1].nearest(end))
+    }
+  }
+}
