@@ -4,28 +4,23 @@
 // has no list of candidates, and shares nothing with range_search.stet but the shortlist it fills.
 //
 // A number is built from its smallest prime up, and each exponent plus one is a part of the count.
-// A branch ends as soon as the least number that it could lead to is above the range. The largest
-// prime is then sought only among the bases that put the number in the range.
+// A branch ends as soon as the least number that it could lead to, which lower_bounds.stet works
+// out, is above the range. The largest prime is then sought only among the bases that put the
+// number in the range.
 part proofs/assembly
 
 import big { Nat }
 import ./factoring { Means }
-import ./functions
+import ./lower_bounds { LowerBounds, fits, part_is_small, splits }
 import ./numbers { Power, is_less, minus_one, nat, one, plus_one }
 import ./primes { Primality, Sieve }
 import ./proving { decisions_were_right }
 import ./ranges { End, Range }
 import ./shortlist { Find, Shortlist }
-import ./smallest
-import ./theory {
-  Whole, first_exponent, has_no_prime_above, is_divisor, is_prime, later_part, least_prime,
-}
+import ./theory { Whole, first_exponent, is_divisor, is_prime, later_part, least_prime }
 
 // Below this, it's quicker to look a base up in the sieve than to test it.
 const sieved_limit = 1 << 24
-
-// Primes that agree in this many leading bits share a lower bound, so that few have to be kept.
-const floor_bits = 12
 
 // A part to give the next prime, and a bound on the numbers that it leads to.
 data PartChoice { part: Int, least: Nat }
@@ -34,9 +29,8 @@ pub type Assembler {
   pub readonly target: Nat,
   pub readonly top: Nat,  // No range goes above this.
   sieve: Sieve,
-  bounds: Map<(Nat, Int), Nat>,  // What `lower_bound` has worked out.
+  bounds: LowerBounds,
 }
-  claim every key, bound in @bounds { is_lower_bound(bound.value(), key.0.value(), key.1) }
 
 pub spec fn Assembler.can_find(self, n: Int) -> Bool {
   0 < n <= @top.value() and theory.divisor_count(n) == @target.value()
@@ -49,7 +43,7 @@ pub spec fn Assembler.is_like(self, other: Assembler) -> Bool {
 pub fn Assembler.new(target: Nat, top: Nat) -> Assembler {
   require not target.is_zero()
 
-  Assembler { target, top, sieve: Sieve(), bounds: Map() }
+  Assembler { target, top, sieve: Sieve(), bounds: LowerBounds(top) }
 }
 
 // Offers the shortlist every solution that's in its range.
@@ -128,7 +122,7 @@ fn Assembler.explore(
       }
     }
 
-    bound = @lower_bound(left, prime)
+    bound = @bounds.for_count(edit @sieve, left, prime)
     if shortlist.range.ends_below(product.mul(bound)) { return }
     spec start = shortlist
     for at, choice in choices {
@@ -197,7 +191,8 @@ fn Assembler.choices_of(
       }
     }
 
-    choices.push(PartChoice { part, least: product.mul(@bound_with(part, left, prime)) })
+    bound = @bounds.for_part(edit @sieve, part, left, prime)
+    choices.push(PartChoice { part, least: product.mul(bound) })
   }
 
   if end is :smallest { choices.sort_with((a, b) => is_less(a.least, b.least)) }
@@ -344,140 +339,4 @@ fn Assembler.parts_of(self, left: Nat) -> List<Int> {
   }
 
   parts
-}
-
-// No number below the result has `left` divisors and no prime below `floor`.
-fn Assembler.lower_bound(edit self, left: Nat, floor: Int) -> Nat {
-  require not left.is_zero()
-  claim @is_like(old self) and is_lower_bound(result.value(), left.value(), floor)
-
-  proof left.equals_by_value(one)
-  if left == one { return one }
-
-  key = (left, floor - floor % (1 << max(floor.bit_width() - floor_bits, 0)))
-  if @bounds.get(key) is some(known) { return known }
-
-  // Each prime factor at most doubles the count, so a large count is often out of reach at once.
-  prime = @sieve.first_from(key.1)
-  var bound = plus_one(@top)
-  if is_less(nat(prime).pow(left.bit_length() - 1), bound) {
-    parts = @leading_parts(left, prime)
-    for at, part in parts {
-      invariant @is_like(old self) and bound.value() <= @top.value() + 1
-      invariant every n: Whole {
-        if fits(n.value, left.value(), prime) and parts[..at].has(first_exponent(n.value) + 1) {
-          bound.value() <= n.value
-        }
-      }
-
-      least = @bound_with(part, left, prime)
-      if is_less(least, bound) { bound = least }
-    }
-
-    prove every n: Whole {
-      if fits(n.value, left.value(), prime) and n.value <= @top.value() { bound.value() <= n.value }
-    } by {
-      match_has_bound(n.value, left.value(), prime, parts, bound.value())
-    }
-  }
-
-  prove every n: Whole {
-    if fits(n.value, left.value(), key.1) { bound.value() <= n.value }
-  } by {
-    count_needs_factors(n.value, left.value(), prime, big.bit_size(left.value()) - 1)
-  }
-
-  @bounds[key] = bound
-  bound
-}
-
-// Like `lower_bound`, but just for the numbers whose least prime has this part.
-fn Assembler.bound_with(edit self, part: Int, left: Nat, prime: Int) -> Nat {
-  proved require part > 1 and is_divisor(part, left.value()) and prime > 1
-  claim @is_like(old self)
-  claim every n: Whole {
-    if fits(n.value, left.value(), prime) and first_exponent(n.value) + 1 == part {
-      result.value() <= n.value
-    }
-  }
-
-  rest_bound = @lower_bound(numbers.divide(left, nat(part)).quotient, prime + 1)
-  bound = nat(prime).pow(part - 1).mul(rest_bound)
-  prove every n: Whole {
-    if fits(n.value, left.value(), prime) and first_exponent(n.value) + 1 == part {
-      bound.value() <= n.value
-    }
-  } by {
-    bound_holds(n.value, left.value(), prime, rest_bound.value())
-  }
-
-  bound
-}
-
-// Returns the few parts that the least number with `left` divisors and no prime below `prime` could
-// begin with. Its first part is its largest, and is only composite if it's small, as in
-// smallest.stet.
-fn Assembler.leading_parts(edit self, left: Nat, prime: Int) -> List<Int> {
-  proved require left.value() > 1 and is_prime(prime)
-  claim @is_like(old self) and every part in result { part > 1 and is_divisor(part, left.value()) }
-  claim every n: Whole {
-    if fits(n.value, left.value(), prime) and n.value <= @top.value() {
-      is_matched(n.value, left.value(), prime, result)
-    }
-  }
-
-  bases = @sieve.run_from(prime, left.bit_length() - 1)
-  max_composite = smallest.max_composite_at(prime, bases[bases.size - 1])
-  var parts = List<Int>()
-  largest = largest_prime(left, @top.bit_length())
-  if largest is some(low) {
-    for part in low..max(low, max_composite) + 1 {
-      invariant every done in low..part {
-        if is_divisor(done, left.value()) { parts.has(done) }
-      }
-
-      if numbers.small_divides(part, left) { parts.push(part) }
-    }
-  }
-
-  prove every n: Whole {
-    if fits(n.value, left.value(), prime) and n.value <= @top.value() {
-      is_matched(n.value, left.value(), prime, parts)
-    }
-  } by {
-    least = Whole { value: reduced(n.value, left.value(), bases, max_composite) }
-    part_is_small(least.value, @top.value())
-  }
-
-  parts
-}
-
-// Returns none if the largest prime in `n` is above `limit`.
-fn largest_prime(n: Nat, limit: Int) -> Int? {
-  proved require n.value() > 1
-  claim match result {
-    some(prime) =>
-      is_prime(prime) and is_divisor(prime, n.value()) and has_no_prime_above(n.value(), prime)
-    none => not has_no_prime_above(n.value(), limit)
-  }
-
-  var rest = copy n
-  for divisor in 2..max(limit, 1) + 1 {
-    // The smaller primes have been divided out, so only a prime can divide what's left.
-    invariant rest.value() > 1 and has_primes_from(rest.value(), n.value(), divisor)
-
-    spec earlier = rest.value()
-    exponent = if numbers.small_divides(divisor, rest) {
-      numbers.divide_out(edit rest, nat(divisor))
-    } else {
-      0
-    }
-
-    proof primes_move_on(rest.value(), exponent, earlier, n.value(), divisor)
-    proof rest.equals_by_value(one)
-    if rest == one { return divisor }
-  }
-
-  prove is_divisor(least_prime(rest.value()), n.value())
-  none
 }

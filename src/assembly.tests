@@ -22,30 +22,6 @@ test "the solutions nearest to each end of a range are those that a scan finds" 
   }
 }
 
-// Tries every pattern on the first primes from `floor` on.
-fn least_of_all_patterns(target: Int, floor: Int) -> Nat {
-  bases = List.filled_by(200, i => floor + i).filter(n => model.is_prime(n))
-  var least: Nat? = none
-  for parts in model.products(target, target) {
-    var number = one
-    for index, part in parts { number = number.mul(nat(bases[index]).pow(part - 1)) }
-    if least is some(best) and is_less(best, number) { continue }
-    least = number
-  }
-
-  least else panic("every target has a pattern")
-}
-
-// A bound that's too low loses no solution, but it would send the search down barren branches.
-test "the lower bound is the least number itself" {
-  floor = each(2, 3, 4, 7, 100)
-  for target in 1..=600 {
-    least = least_of_all_patterns(target, floor)
-    var assembler = Assembler(nat(target), least.shl(1))
-    expect assembler.lower_bound(nat(target), floor) == least
-  }
-}
-
 type Sample = Int where 1 <= it <= 300_000_000
 
 test "a number is alone in the range of just itself" (n: Sample, end: End) {

@@ -63,3 +63,21 @@ pub fn products(n: Int, ceiling: Int) -> List<List<Int>> {
 
   found
 }
+
+// Returns the least number with `count` divisors and no prime below `floor`, by trying every
+// pattern on the first primes from there on.
+pub fn least_of_all_patterns(count: Int, floor: Int = 2) -> Nat {
+  bases = List.filled_by(200, i => floor + i).filter(n => is_prime(n))
+  var least: Nat? = none
+  for parts in products(count, count) {
+    var number = Nat.from_u64(1)
+    for index, part in parts {
+      number = number.mul(Nat.from_u64(u64(bases[index])).pow(part - 1))
+    }
+
+    if least is some(best) and best.compare(number) < 0 { continue }
+    least = number
+  }
+
+  least else panic("every count has a pattern")
+}

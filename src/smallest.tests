@@ -5,20 +5,6 @@ fn smallest_text(target: Int) -> Text { find(fixtures.divisors_of(target).factor
 
 fn smallest_digits(target: Int) -> Text { smallest_text(target).cut(' ').0 }
 
-// Tries every pattern, with no pruning.
-fn least_of_all_patterns(target: Int) -> Nat {
-  bases = List.filled_by(200, n => n).filter(n => model.is_prime(n))
-  var least: Nat? = none
-  for parts in model.products(target, target) {
-    var number = one
-    for index, part in parts { number = number.mul(nat(bases[index]).pow(part - 1)) }
-    if least is some(best) and is_less(best, number) { continue }
-    least = number
-  }
-
-  least else panic("every target has a pattern")
-}
-
 test "the example is the first that a scan finds" {
   for count, found in model.by_divisor_total(100_000, _ => 1) {
     if count > 1 { expect smallest_digits(count) == "{found[0]}" }
@@ -27,13 +13,13 @@ test "the example is the first that a scan finds" {
 
 test "no pattern has a smaller example" {
   for target in 2..=2000 {
-    expect smallest_digits(target) == "{least_of_all_patterns(target)}"
+    expect smallest_digits(target) == "{model.least_of_all_patterns(target)}"
   }
 }
 
 test "no pattern has a smaller example, where there are many ways to merge" {
   target = each(1 << 15, 6561 * 4, 6912, 13_824, 15_360, 20_736, 28_800, 32_256)
-  expect smallest_digits(target) == "{least_of_all_patterns(target)}"
+  expect smallest_digits(target) == "{model.least_of_all_patterns(target)}"
 }
 
 test "the known answers for large counts" {
