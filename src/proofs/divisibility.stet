@@ -32,12 +32,6 @@ pub proof fn adding_a_multiple(d: Int, multiple: Int, n: Int) {
   claim is_divisor(d, multiple + n) == is_divisor(d, n)
 }
 
-pub proof fn next_multiple(d: Int, multiple: Int) {
-  require is_divisor(d, multiple)
-  claim is_divisor(d, multiple + d)
-  claim every n in multiple + 1..multiple + d { not is_divisor(d, n) }
-}
-
 pub proof fn divisors_of_prime(d: Int, p: Int) {
   require is_prime(p)
   claim is_divisor(d, p) == (d == 1 or d == p)
