@@ -10,7 +10,7 @@ fn print_range(query: Query, take source: Source, budget: Budget, edit gaps: Lis
   }
 
   claim never uses Console except [print_solution, print_total]
-  claim before print_total(_, scope) { scope is :range }
+  claim every print_total(_, scope) returned _ { scope is :range }
   claim before print_solution(number, powers) { query.allows(number, powers, is_sound) }
   claim before print_solution(number, _) {
     every print_solution(earlier, _) returned _ { earlier.value() < number.value() }
