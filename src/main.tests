@@ -7,10 +7,26 @@ import ./functions { Function }
 import ./model
 import ./numbers { Power, nat }
 
-fn expect_output(arguments: Str, exit_code: u8, lines: Str) {
-  scenarios.run(main, autostart: false, () => {
-    expect run_command(arguments) == CommandResult { exit_code, stdout: "{lines}\n" }
-  })
+// Runs the real main on a simulated machine. The arguments are quoted as in a shell.
+pub fn run(arguments: Str) -> CommandResult {
+  var result = CommandResult {}
+  scenarios.run(main, autostart: false, () => { result = run_command(arguments) })
+  result
+}
+
+pub fn expect_output(arguments: Str, exit_code: u8, lines: Str) {
+  expect run(arguments) == CommandResult { exit_code, stdout: "{lines}\n" }
+}
+
+pub fn expect_refused(arguments: Str) {
+  result = run(arguments)
+  expect result.exit_code == 2 and result.stdout == "" and result.stderr != ""
+}
+
+// Calls main itself, so that the test's own fakes get its output. The arguments can't be quoted.
+pub fn call_main(arguments: Str) -> u8 {
+  env = FakeEnv { arguments: arguments.words().map(word => "{word}"), trusts_arguments: true }
+  with Env = env { main() }
 }
 
 test "solutions come with their factorizations" with scenarios {
@@ -198,18 +214,16 @@ test "a target is given up on just when it's over a limit" (twos: LongExponent, 
     none
   }
 
-  scenarios.run(main, autostart: false, () => {
-    target = "2^{twos}*{Int(5).pow(fives)}"
-    result = run_command("{command} '{target}' -n 1 --max-divisors {max_divisors}")
-    expect result.stdout.lines().first_where(line => line.contains("--max-divisors")) == reason
-    expect reason is none or result.exit_code == 3
-  })
+  target = "2^{twos}*{Int(5).pow(fives)}"
+  result = run("{command} '{target}' -n 1 --max-divisors {max_divisors}")
+  expect result.stdout.lines().first_where(line => line.contains("--max-divisors")) == reason
+  expect reason is none or result.exit_code == 3
 }
 
 type Exponent = Int where 0 <= it <= 2
 
 // With no effort, a product of these can't be split, and the last can't be proved prime.
-const large_primes: List<Text> = ["4294967311", "67280421310721", "1000000000000000000000000000057"]
+const hard_primes: List<Text> = ["4294967311", "67280421310721", "1000000000000000000000000000057"]
 
 // Whether `count` divisors are over the limit that `line` names.
 fn is_over(count: Int, line: Str, target: Nat, max_divisors: Int) -> Bool {
@@ -227,29 +241,27 @@ test "what's said of an unresolved target is true" (
   max_divisors: u8,
 ) with scenarios {
   var target = nat(2 * Int(small) + 2), divisor_count = model.divisors(2 * Int(small) + 2).size
-  for at, prime in large_primes {
+  for at, prime in hard_primes {
     target = target.mul(model.parse(prime).pow(exponents[at]))
     divisor_count *= exponents[at] + 1
   }
 
   command = each("totient", "sum", "count")
-  scenarios.run(main, autostart: false, () => {
-    result = run_command("{command} {target} -n 1 --effort 0 --max-divisors {max_divisors}")
-    for line in result.stdout.lines() {
-      match line.words().list()[..] {
-        ["The", "target", "has", "at", "least", n, ..] => expect n.to_int() is some(least)
-          and least <= divisor_count
-          and is_over(least, line, target, max_divisors)
-        ["The", "target", "has", n, ..] =>
-          expect n.to_int() == divisor_count and is_over(divisor_count, line, target, max_divisors)
-        ["The", "target's", "factor", n, "is", kind, ..] => {
-          expect numbers.divides(model.parse(n), target)
-          expect kind == if large_primes.has(n) { "probably" } else { "composite," }
-        }
-        else => {}
+  result = run("{command} {target} -n 1 --effort 0 --max-divisors {max_divisors}")
+  for line in result.stdout.lines() {
+    match line.words().list()[..] {
+      ["The", "target", "has", "at", "least", n, ..] => expect n.to_int() is some(least)
+        and least <= divisor_count
+        and is_over(least, line, target, max_divisors)
+      ["The", "target", "has", n, ..] =>
+        expect n.to_int() == divisor_count and is_over(divisor_count, line, target, max_divisors)
+      ["The", "target's", "factor", n, "is", kind, ..] => {
+        expect numbers.divides(model.parse(n), target)
+        expect kind == if hard_primes.has(n) { "probably" } else { "composite," }
       }
+      else => {}
     }
-  })
+  }
 }
 
 test "a divisor count has patterns and a smallest example" with scenarios {
@@ -281,7 +293,7 @@ test "an example that's too long for digits is one word" with scenarios {
 // Reads a word that's in digits, or is a product of powers with no spaces. Its primes are small.
 fn factors_of_word(word: Str) -> List<Power> {
   if not word.contains("^") {
-    return factoring.proved(factoring.factor(parse_long(word), Means { effort: 0 }))
+    return factoring.proved(factoring.factor(model.parse(word), Means { effort: 0 }))
   }
 
   word.split('*').map(term => {
@@ -291,10 +303,6 @@ fn factors_of_word(word: Str) -> List<Power> {
       exponent: (exponent else "1").to_int() else panic("no exponent"),
     }
   })
-}
-
-fn parse_long(digits: Str) -> Nat {
-  Nat.parse_decimal(digits, digits.size) else panic("not a number")
 }
 
 test "the first word of a line that begins with a digit gives exactly the target" (multiple: u8)
@@ -308,17 +316,15 @@ test "the first word of a line that begins with a digit gives exactly the target
     ("count", Function.count, 1_000_000_007),
   )
   target = nat(Int(multiple) * scale)
-  scenarios.run(main, autostart: false, () => {
-    result = run_command("{command} {target} -n 3")
-    answers = result.stdout.lines().filter(line => line[0].is_digit())
-    expect answers.is_empty() == (result.exit_code == 1)
-    for line in answers {
-      powers = factors_of_word(line.cut(' ').0)
-      bases = powers.map(power => Int(power.base.to_u64() else panic("it's small")))
-      expect bases.all(base => model.is_prime(base)) and Set.of(bases).size == bases.size
-      expect function.at(powers) == target
-    }
-  })
+  result = run("{command} {target} -n 3")
+  answers = result.stdout.lines().filter(line => line[0].is_digit())
+  expect answers.is_empty() == (result.exit_code == 1)
+  for line in answers {
+    powers = factors_of_word(line.cut(' ').0)
+    bases = powers.map(power => Int(power.base.to_u64() else panic("it's small")))
+    expect bases.all(base => model.is_prime(base)) and Set.of(bases).size == bases.size
+    expect function.at(powers) == target
+  }
 }
 
 test "the counts 0 and 1 have finite answers" with scenarios {
@@ -431,10 +437,8 @@ test "--max-divisors doesn't apply when only the example is asked for" with scen
 
 test "a target with exactly --max-divisors divisors is answered" with scenarios {
   command = each("totient", "sum", "count")
-  scenarios.run(main, autostart: false, () => {
-    result = run_command("{command} 24 --max-divisors 8")
-    expect result.exit_code == 0 and result == run_command("{command} 24")
-  })
+  result = run("{command} 24 --max-divisors 8")
+  expect result.exit_code == 0 and result == run("{command} 24")
 }
 
 test "a range keeps the solutions between its bounds" with scenarios {
@@ -495,11 +499,9 @@ test "a range can be empty, though the target has solutions" with scenarios {
 
 test "a target with no solution at all keeps its reason under a range" with scenarios {
   question = each("totient 0", "totient 3", "totient 14", "sum 21", "count 0")
-  scenarios.run(main, autostart: false, () => {
-    (heading, rest) = run_command(question).stdout.cut('\n')
-    stdout = "{heading}\nOnly those up to 50.\n{rest else ""}"
-    expect run_command("{question} --to 50") == CommandResult { exit_code: 1, stdout }
-  })
+  (heading, rest) = run(question).stdout.cut('\n')
+  stdout = "{heading}\nOnly those up to 50.\n{rest else ""}"
+  expect run("{question} --to 50") == CommandResult { exit_code: 1, stdout }
 }
 
 const huge: Text = "9".repeat(6000)
@@ -583,18 +585,13 @@ test "no option gets in the way of ruling a range out" with scenarios {
 
 test "a bound that's the target itself rules nothing out" with scenarios {
   question = each("totient 1 --to 1", "sum 1 --from 1", "count 1 --to 1", "count 2 --to 2")
-  scenarios.run(main, autostart: false, () => {
-    expect run_command(question).stdout.contains("Found 1 solution in the range.")
-  })
+  expect run(question).stdout.contains("Found 1 solution in the range.")
 }
 
 test "a target that's ruled out at a glance keeps its reason, whatever the range" with scenarios {
   (question, bound) = each(("totient 3", "--to 2"), ("sum 0", "--from 1"))
-  scenarios.run(main, autostart: false, () => {
-    result = run_command("{question} {bound}")
-    expect result.exit_code == 1
-      and result.stdout.lines()[2..] == run_command(question).stdout.lines()[1..]
-  })
+  result = run("{question} {bound}")
+  expect result.exit_code == 1 and result.stdout.lines()[2..] == run(question).stdout.lines()[1..]
 }
 
 test "a range that ends at the target gets the search's reason" with scenarios {
@@ -717,9 +714,7 @@ test "the count 1 has its one solution under --last" with scenarios {
 test "a --last that leaves nothing out changes nothing" with scenarios {
   question = each("sum 72", "sum 21", "sum 0", "count 12 --to 100", "totient 24 --from 91")
   last = each(5, 6, Int.max_value())
-  scenarios.run(main, autostart: false, () => {
-    expect run_command("{question} --last {last}") == run_command(question)
-  })
+  expect run("{question} --last {last}") == run(question)
 }
 
 test "an unresolved branch comes after the line about --last" with scenarios {
@@ -782,18 +777,16 @@ test "any range and cut give what a scan does" (multiple: Target, bounds: [Bound
     :last(n) => "--last {n}"
   }
 
-  scenarios.run(main, autostart: false, () => {
-    result = run_command("{command} {target} --from {from} --to {to} {option}")
-    lines = result.stdout.lines().map(line => "{line.cut_text(" = ").0}")
-    if cut is :last(0) {
-      expect result.exit_code == 2 and lines.is_empty()
-    } else if command == "count" or scanned.has(target) or is_plainly_empty {
-      solutions = scanned.get(target).map(all => all.filter(n => from <= n <= to)) else []
-      expect (result.exit_code, copy lines[2..]) == modeled_ending(solutions, cut)
-    } else {
-      expect result.exit_code == 1 and lines.last() == "There is no solution."
-    }
-  })
+  result = run("{command} {target} --from {from} --to {to} {option}")
+  lines = result.stdout.lines().map(line => "{line.cut_text(" = ").0}")
+  if cut is :last(0) {
+    expect result.exit_code == 2 and lines.is_empty()
+  } else if command == "count" or scanned.has(target) or is_plainly_empty {
+    solutions = scanned.get(target).map(all => all.filter(n => from <= n <= to)) else []
+    expect (result.exit_code, copy lines[2..]) == modeled_ending(solutions, cut)
+  } else {
+    expect result.exit_code == 1 and lines.last() == "There is no solution."
+  }
 }
 
 test "a bound may be a product, and is shown in digits" with scenarios {
@@ -876,22 +869,18 @@ test "a product gets the answer that its digits do" (written: [(Few, Exponent); 
   product = written.map(((base, exponent)) => "{base}^{exponent + 1}").join("*")
   digits = written[0].0.pow(written[0].1 + 1) * written[1].0.pow(written[1].1 + 1)
   command = each("totient -n 3", "sum -n 3", "count -n 3", "count --to 1000 -n 3")
-  scenarios.run(main, autostart: false, () => {
-    expect run_command("{command} '{product}'") == run_command("{command} {digits}")
-  })
+  expect run("{command} '{product}'") == run("{command} {digits}")
 }
 
 test "a target whose primes are written has no unsplit factor" (exponents: [Exponent; 3])
     with scenarios {
   var product = "2"
-  for at, prime in large_primes { product.add(" * {prime}".repeat(exponents[at])) }
+  for at, prime in hard_primes { product.add(" * {prime}".repeat(exponents[at])) }
 
   command = each("totient", "sum", "count", "count --to 10^200")
-  scenarios.run(main, autostart: false, () => {
-    result = run_command("{command} '{product}' -n 1 --effort 0")
-    expect result.exit_code != 2 and result.stderr == ""
-    expect not result.stdout.contains("wasn't split")
-  })
+  result = run("{command} '{product}' -n 1 --effort 0")
+  expect result.exit_code != 2 and result.stderr == ""
+  expect not result.stdout.contains("wasn't split")
 }
 
 test "a written factor that's composite isn't taken for a prime" with scenarios {
@@ -917,17 +906,12 @@ test "a wrong product exits with 2" with scenarios {
     "sum 6 --effort 2^2",
     "sum 6 --max-divisors 10^6",
   )
-  scenarios.run(main, autostart: false, () => {
-    result = run_command(arguments)
-    expect result.exit_code == 2 and result.stdout == "" and result.stderr != ""
-  })
+  expect_refused(arguments)
 }
 
 test "a power that's too long is refused, even in a product that comes to 0" with scenarios {
-  scenarios.run(main, autostart: false, () => {
-    result = run_command("sum '0 * 2^999999'")
-    expect result.exit_code == 2 and result.stdout == "" and result.stderr.contains("digits")
-  })
+  result = run("sum '0 * 2^999999'")
+  expect result.exit_code == 2 and result.stdout == "" and result.stderr.contains("digits")
 }
 
 test "a wrong range or --last exits with 2" with scenarios {
@@ -951,18 +935,12 @@ test "a wrong range or --last exits with 2" with scenarios {
     "sum 6 --last 1 --limit 1",
     "sum 6 --last 1 --limit 0",
   )
-  scenarios.run(main, autostart: false, () => {
-    result = run_command(arguments)
-    expect result.exit_code == 2 and result.stdout == "" and result.stderr != ""
-  })
+  expect_refused(arguments)
 }
 
 test "a wrong command line exits with 2" with scenarios {
   arguments = each("", "sum", "sum -4", "sum 1e9", "sum 6 7", "product 6", "sum 6 -n -1")
-  scenarios.run(main, autostart: false, () => {
-    result = run_command(arguments)
-    expect result.exit_code == 2 and result.stdout == "" and result.stderr != ""
-  })
+  expect_refused(arguments)
 }
 
 // Standard output on a disk that has room for some lines, and loses all that come after them.
@@ -999,23 +977,19 @@ test "a run fails just if it lost output, and doesn't go on for long after that"
   twos: Twos,
   multiple: u8,
   room: Room,
-) with Console, Stdout = SmallDisk { room }, Env = FakeEnv.new(), Log = FakeLog.new() {
+) with Console, Stdout = SmallDisk { room }, Log = FakeLog.new() {
   command = each("totient", "sum", "count")
   scale = each(1, 3_628_800)  // The multiples of 10! have long lists.
-  Env.arguments = [command, "{(Int(multiple) << twos) * scale}"]
-  Env.trusts_arguments = true
-  code = main()
+  code = call_main("{command} {(Int(multiple) << twos) * scale}")
   expect (code == 101) == (Console.lost > 0) and Log.lines.is_empty() == (Console.lost == 0)
   expect Console.lost <= 1010  // A thousand answers, and the lines that come before them.
 }
 
 test "a range or --last doesn't go on for long after output is lost"
-    with Console, Stdout = SmallDisk { room: 5 }, Env = FakeEnv.new(), Log = FakeLog.new() {
+    with Console, Stdout = SmallDisk { room: 5 }, Log = FakeLog.new() {
   arguments =
     each("count 8 --to 20000", "count 8 --to 20000 --last 3000", "totient 3628800 --from 1")
-  Env.arguments = arguments.words().map(word => "{word}")
-  Env.trusts_arguments = true
-  expect main() == 101 and Console.lost <= 1000
+  expect call_main(arguments) == 101 and Console.lost <= 1000
 }
 
 // Standard output in a pipe, and a clock by which each line takes `pace` to come.
@@ -1059,18 +1033,15 @@ Pipe is Clock {
 }
 
 test "a slow list is passed on a line at a time"
-    with Console, Stdout, Clock = Pipe { pace: 100ms }, Env = FakeEnv.new(), Log = FakeLog.new() {
-  Env.arguments = [each("totient", "sum", "count"), "40320"]
-  Env.trusts_arguments = true
-  expect main() == 0 and Console.lines > 100
+    with Console, Stdout, Clock = Pipe { pace: 100ms }, Log = FakeLog.new() {
+  command = each("totient", "sum", "count")
+  expect call_main("{command} 40320") == 0 and Console.lines > 100
   expect Console.most_held <= 2  // The example comes with the line above it.
 }
 
 test "a fast list is passed on in large pieces"
-    with Console, Stdout, Clock = Pipe { pace: 2us }, Env = FakeEnv.new(), Log = FakeLog.new() {
+    with Console, Stdout, Clock = Pipe { pace: 2us }, Log = FakeLog.new() {
   arguments =
     each("totient 3628800", "count 3628800", "totient 3628800 --from 1", "count 8 --to 20000")
-  Env.arguments = arguments.words().map(word => "{word}")
-  Env.trusts_arguments = true
-  expect main() == 0 and Console.lines > 3000 and Console.writes < Console.lines / 100
+  expect call_main(arguments) == 0 and Console.lines > 3000 and Console.writes < Console.lines / 100
 }

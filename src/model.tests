@@ -1,7 +1,9 @@
 // Slow, obvious versions of the spec's terms. They call none of the program's code.
 import big { Nat }
 
-pub fn parse(digits: Str) -> Nat { Nat.parse_decimal(digits) else panic("not a number") }
+pub fn parse(digits: Str) -> Nat {
+  Nat.parse_decimal(digits, digits.size) else panic("not a number")
+}
 
 pub fn is_prime(n: Int) -> Bool {
   if n < 2 { return false }
