@@ -527,27 +527,6 @@ test "the first numbers with a large divisor count come without a wait" with sce
     """)
 }
 
-test "a divisor count above the range is ruled out, however slow it is to factor" with scenarios {
-  expect_output("count {huge} --to 1000000000 --last 3", 1, """
-    Numbers whose divisor count is {huge}
-    Only those up to 1000000000.
-    There is no solution in the range.
-    """)
-}
-
-test "a divisor count above the range has no factors, however it's written" with scenarios {
-  (written, digits) = each(
-    ("{nat(2).pow(3000)}", "{nat(2).pow(3000)}"),
-    ("1031^300", "{nat(1031).pow(300)}"),
-    ("'{huge} * 10'", "{huge}0"),
-  )
-  expect_output("count {written} --to 1000000000 --last 3", 1, """
-    Numbers whose divisor count is {digits}
-    Only those up to 1000000000.
-    There is no solution in the range.
-    """)
-}
-
 test "a range on the wrong side of the target is ruled out at a glance" with scenarios {
   factorial = "15511210043330985984000000"
   ending = "There is no solution in the range."
@@ -565,6 +544,20 @@ test "a range on the wrong side of the target is ruled out at a glance" with sce
     Numbers whose divisor sum is {factorial}
     Only those from 100000000000000000000000000 up.
     {ending}
+    """)
+}
+
+test "a plainly empty range leaves the target unfactored, however it's written" with scenarios {
+  (written, digits) = each(
+    ("{huge}", "{huge}"),
+    ("{nat(2).pow(3000)}", "{nat(2).pow(3000)}"),
+    ("1031^300", "{nat(1031).pow(300)}"),
+    ("'{huge} * 10'", "{huge}0"),
+  )
+  expect_output("count {written} --to 1000000000 --last 3", 1, """
+    Numbers whose divisor count is {digits}
+    Only those up to 1000000000.
+    There is no solution in the range.
     """)
 }
 
