@@ -1,4 +1,4 @@
-// Sets up a search for the tests of its later stages.
+// Inputs that several tests share, and a search that's set up for the tests of its later stages.
 import ./candidates { Candidate }
 import ./divisors { Divisors }
 import ./factoring { Means }
@@ -9,6 +9,13 @@ import ./shortlist { Shortlist }
 
 pub const max_scanned_target = 1500
 pub const finite_functions: List<Finite> = [:totient, :sum]
+
+// With no effort, a product of these can't be split, and the last can't be proved prime.
+pub const hard_primes: List<Text> = [
+  "4294967311", "67280421310721", "1000000000000000000000000000057",
+]
+
+pub type Exponent = Int where 0 <= it <= 2
 
 pub fn divisors_of(target: Int) -> Divisors {
   Divisors(factoring.proved(factoring.factor(nat(target), Means { effort: 0 })))
