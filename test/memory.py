@@ -1,6 +1,6 @@
 #!/usr/bin/env python3
-# Measures the memory that the built program, $PROGRAM, really touches. This is apart from large.py,
-# because a child's peak begins at its parent's size.
+# Measures the memory that the built program, $PROGRAM, really touches. This is apart from the other
+# scripts and their helpers, because a child's peak begins at its parent's size.
 import math
 import os
 import random

@@ -5,12 +5,13 @@ import select
 import subprocess
 import time
 
+from program import command
+
 
 # Returns the first lines of a run that goes on for far longer after them, and then stops the run.
 def first_lines(count, *arguments):
-    command = [os.environ["PROGRAM"], *map(str, arguments)]
     deadline, seen = time.monotonic() + 15, b""
-    with subprocess.Popen(command, stdout=subprocess.PIPE) as child:
+    with subprocess.Popen(command(*arguments), stdout=subprocess.PIPE) as child:
         try:
             while seen.count(b"\n") < count:
                 ready = select.select([child.stdout], [], [], max(deadline - time.monotonic(), 0))[0]

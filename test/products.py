@@ -1,21 +1,14 @@
 #!/usr/bin/env python3
 # Tries the built program, $PROGRAM, on the largest products, and holds each run to a few seconds.
 import math
-import os
 import random
-import subprocess
-import sys
+from functools import partial
 
-sys.set_int_max_str_digits(0)
+import program
+
+run = partial(program.run, seconds=5)
 
 PRIMES = [n for n in range(2, 20_000) if all(n % d for d in range(2, math.isqrt(n) + 1))]
-
-
-def run(*arguments):
-    command = [os.environ["PROGRAM"], *map(str, arguments)]
-    done = subprocess.run(command, capture_output=True, text=True, timeout=5)
-    assert (done.stderr != "") == (done.returncode == 2), done.stderr
-    return done.returncode, done.stdout.splitlines()
 
 
 def text(powers):
@@ -69,4 +62,4 @@ assert (code, lines[1:3]) == (0, [f"Only those from 6 to {10**99999}.", "6 = 2 *
 # What's too large is refused before it's multiplied out.
 for product in ["2^" + "9" * 100_000, "9" * 60_000 + "^99999", "*".join(["10^99999"] * 14_000)]:
     for arguments in [[product], [6, "--from", product], [6, "--to", product]]:
-        assert run("sum", *arguments) == (2, [])
+        assert run("sum", *arguments, is_wrong=True) == (2, [])

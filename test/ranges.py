@@ -2,29 +2,26 @@
 # Tries the built program, $PROGRAM, on ranges that are too large for the other tests, and holds each
 # run to a few seconds.
 import math
-import os
 import random
-import subprocess
-import sys
 from collections import defaultdict
+from functools import partial
 
-sys.set_int_max_str_digits(0)
+import program
+from program import answers
+
+run = partial(program.run, seconds=20)
 
 LEFT_OUT = "Smaller solutions are left out because of --last."
 STOPPED = "The list stops here because of --limit."
 
 
-def run(*arguments):
-    command = [os.environ["PROGRAM"], *map(str, arguments)]
-    done = subprocess.run(command, capture_output=True, text=True, timeout=20)
-    assert done.stderr == "", done.stderr
-    lines = done.stdout.splitlines()
-    return done.returncode, [int(line.split()[0]) for line in lines if line[0].isdigit()], lines
+def solutions_of(*arguments):
+    return answers(run(*arguments)[1])
 
 
 def expect(arguments, numbers, closing):
-    code, found, lines = run(*arguments)
-    assert (code, found, lines[-1]) == (0 if numbers else 1, numbers, closing), arguments
+    code, lines = run(*arguments)
+    assert (code, answers(lines), lines[-1]) == (0 if numbers else 1, numbers, closing), arguments
 
 
 def expect_last_three(arguments, solutions):
@@ -79,9 +76,9 @@ def every_solution(count, top):
 
 
 # These come from a search that keeps the three largest numbers for each divisor of the target.
-code, numbers, lines = run("totient", math.factorial(20), "--last", 3)
+code, lines = run("totient", math.factorial(20), "--last", 3)
 assert (code, lines[1], lines[-1]) == (0, "Found 8389371542 solutions.", LEFT_OUT)
-assert numbers == [16421021496514785150, 16455431659806389250, 16504589035937252250]
+assert answers(lines) == [16421021496514785150, 16455431659806389250, 16504589035937252250]
 
 # These were picked out of the whole list, which takes minutes.
 question = ["totient", math.factorial(17)]
@@ -92,14 +89,14 @@ expect([*question, "--from", 10**15, "-n", 3], [1000000017985696, 10000000733238
 random.seed(1)
 for function in ["totient", "sum"]:
     for target in [math.factorial(12), 2**128, 2**4 * 3**50, 2**9 * 3**2 * (2**89 - 1) ** 2 * 5]:
-        whole = run(function, target)[1]
+        whole = solutions_of(function, target)
         for _ in range(3 if whole else 0):
             low, high = sorted(random.choice(whole) + random.randint(-1, 1) for _ in range(2))
             inside = [n for n in whole if low <= n <= high]
             question = [function, target, "--from", low, "--to", high]
-            assert run(*question)[1] == inside, question
-            assert run(*question, "--last", 2000)[1] == inside[-2000:], question
-            assert not inside or run(*question, "-n", 0)[2][2].split()[1] == str(len(inside)), question
+            assert solutions_of(*question) == inside, question
+            assert solutions_of(*question, "--last", 2000) == inside[-2000:], question
+            assert not inside or run(*question, "-n", 0)[1][2].split()[1] == str(len(inside)), question
 
 # The common divisor counts are all near 10^9, and the rare ones have few solutions below it.
 for count, solutions in scan(10**9 - 200_000, 10**9).items():
@@ -111,12 +108,12 @@ for count in [1, 3, 5, 7, 25, 29, 31, 49, 105, 1024, 1344, 1345, 10**30, 2**1000
 for count in [1001, 65536, 103680, 1000000007]:
     solutions = every_solution(count, 10**18)
     expect_last_three(["count", count, "--to", 10**18], solutions)
-    assert run("count", count, "--to", 10**18)[1] == solutions, count
+    assert solutions_of("count", count, "--to", 10**18) == solutions, count
 
-first = run("count", 100, "--to", 10**18, "-n", 1000)[1]
+first = solutions_of("count", 100, "--to", 10**18, "-n", 1000)
 expect(["count", 100, "--to", 10**18, "-n", 1000], every_solution(100, first[-1])[:1000], STOPPED)
 assert len(first) == 1000
 
 # The first in a range of any size is the smallest example, which is found another way.
 for count in [720720, 2**30, 2**3 * 1009, 10**12]:
-    assert run("count", count, "--to", 10**400, "-n", 1)[1] == run("count", count, "-n", 0)[1], count
+    assert solutions_of("count", count, "--to", 10**400, "-n", 1) == solutions_of("count", count, "-n", 0), count

@@ -3,10 +3,11 @@
 # below 2^64, or for the word that there are none. They're compared with a search of the patterns,
 # which has a bound of its own.
 import math
-import os
 import random
 import subprocess
 from functools import cache
+
+import program
 
 PRIMES = [n for n in range(2, 4000) if all(n % d for d in range(2, math.isqrt(n) + 1))]
 TOP = 10**1000
@@ -14,12 +15,11 @@ TOP = 10**1000
 
 # Reads no more than ten solutions, as `head` would.
 def first_ten(count, top, *options):
-    command = ["timeout", "10", os.environ["PROGRAM"], "count", str(count), "--to", str(top), *options]
+    command = ["timeout", "10", *program.command("count", count, "--to", top, *options)]
     numbers, ending = [], None
     with subprocess.Popen(command, stdout=subprocess.PIPE, text=True) as child:
         for ending in child.stdout:
-            if ending[0].isdigit():
-                numbers.append(int(ending.split()[0]))
+            numbers += program.answers([ending])
             if len(numbers) == 10:
                 child.terminate()
                 return numbers

@@ -4,17 +4,11 @@
 # roots by bisection, and collects whole sets.
 import itertools
 import math
-import os
 import random
-import subprocess
 from collections import Counter
 from functools import cache
 
-
-def run(*arguments):
-    done = subprocess.run([os.environ["PROGRAM"], *map(str, arguments)], capture_output=True, text=True)
-    assert done.stderr == "", done.stderr
-    return done.returncode, done.stdout.splitlines()
+from program import answers, run
 
 
 @cache
@@ -110,7 +104,7 @@ for function in ["totient", "sum"]:
 
 # A long list comes out whole and in order. Its length is from OEIS A055506.
 code, lines = run("totient", math.factorial(14))
-numbers = [int(line.split()[0]) for line in lines if line[0].isdigit()]
+numbers = answers(lines)
 assert (code, len(numbers), lines[-1]) == (0, 696647, "The list is complete.")
 assert all(a < b for a, b in zip(numbers, numbers[1:]))
 
