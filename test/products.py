@@ -5,10 +5,9 @@ import random
 from functools import partial
 
 import program
+from model import PRIMES
 
 run = partial(program.run, seconds=5)
-
-PRIMES = [n for n in range(2, 20_000) if all(n % d for d in range(2, math.isqrt(n) + 1))]
 
 
 def text(powers):
@@ -48,7 +47,7 @@ for function in ["totient", "sum"]:
         assert (code, lines[2:]) == (3, [f"  The target has {divisors}, which is more than --max-divisors allows."])
 
 # 20000! has 77,338 digits. Its exponents are from Legendre's formula.
-factorial = [(p, sum(20_000 // p**i for i in range(1, 15))) for p in PRIMES]
+factorial = [(p, sum(20_000 // p**i for i in range(1, 15))) for p in PRIMES if p <= 20_000]
 expect_factors("*".join(map(str, range(1, 20_001))), factorial)
 expect_factors(text(reversed(factorial)), factorial)
 

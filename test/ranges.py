@@ -7,6 +7,7 @@ from collections import defaultdict
 from functools import partial
 
 import program
+from model import PRIMES, every_solution
 from program import answers
 
 run = partial(program.run, seconds=20)
@@ -29,9 +30,6 @@ def expect_last_three(arguments, solutions):
     expect([*arguments, "--last", 3], solutions[-3:], LEFT_OUT if len(solutions) > 3 else closing)
 
 
-PRIMES = [n for n in range(2, 32_000) if all(n % d for d in range(2, math.isqrt(n) + 1))]
-
-
 # Groups a range by divisor count. Its end has to be below the square of the last of the primes.
 def scan(start, end):
     rests, counts = list(range(start, end + 1)), [1] * (end + 1 - start)
@@ -46,33 +44,6 @@ def scan(start, end):
     for at, count in enumerate(counts):
         groups[count * (2 if rests[at] > 1 else 1)].append(start + at)
     return groups
-
-
-def patterns(count, most):
-    if count == 1:
-        yield []
-    for part in range(2, most + 1):
-        if count % part == 0:
-            yield from ([part - 1, *rest] for rest in patterns(count // part, part))
-
-
-# Puts primes into each pattern, largest exponent first. They have to be among those listed.
-def every_solution(count, top):
-    def fill(exponents, used, start, product):
-        if not exponents:
-            yield product
-            return
-        e, rest = exponents[0], exponents[1:]
-        for at, p in enumerate(PRIMES[start:], start):
-            if p in used:
-                continue
-            spare = (q for q in PRIMES if q != p and q not in used)
-            if product * p**e * math.prod(q**f for f, q in zip(rest, spare)) > top:
-                return
-            yield from fill(rest, used | {p}, at + 1 if rest[:1] == [e] else 0, product * p**e)
-        assert False, "too few primes"
-
-    return sorted(n for pattern in patterns(count, top.bit_length()) for n in fill(pattern, set(), 0, 1))
 
 
 # These come from a search that keeps the three largest numbers for each divisor of the target.
