@@ -27,6 +27,12 @@ pub spec fn Cut.could_give(self, extent: Extent) -> Bool {
 
 pub fn from_options(limit: Size?, last: Count?) -> Cut {
   require limit is none or last is none
+  claim match result {
+    :whole => limit is none and last is none
+    :first(most) => limit == most
+    :last(most) => last == most
+    :counted => limit == 0
+  }
 
   if last is some(most) { return :last(most) }
   most = limit else return :whole
