@@ -21,13 +21,12 @@
   command line.
 - In a product, spaces may stand only beside a `*`. A factor may be 0, 1 or repeated, and a power of
   0 or 1 may have any exponent from 1 up.
-- A product with a power of more than 100,000 digits is refused even if it comes to 0, as
-  `0 * 2^999999` does.
+- A product with a power that's too long is refused even if it comes to 0, so `0 * 2^999999` is a
+  wrong command line.
 - A factor that I write isn't taken to be prime. It's split or proved like any other number, with
   the help of the other factors.
 
 ### What's printed
-- The totient of 1 is 1.
 - A target that's ruled out at a glance has no factors in its heading, even if it was written as a
   product.
 - There's one smallest example for the whole answer, and not one for each pattern.
@@ -35,8 +34,6 @@
   dictionary order of their exponents.
 - A `--limit` or `--last` that leaves nothing out doesn't stop a list from being called complete.
 - A range with no solution in it is called empty under `--limit 0` too, and never gets "Found 0".
-- Lost output gives exit code 101, whatever the verdict. A closed pipe, as after `| head`, ends the
-  run quietly with 141.
 
 ### Unresolved runs
 - While a factor of the target is in doubt, the target is said to have "at least" so many divisors,
