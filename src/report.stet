@@ -259,11 +259,12 @@ pub fn invert_count(target: Product, budget: Budget) -> Verdict {
   // Any other target is above 1, which is slow to prove without this step.
   proof target.number.equals_by_value(one)
 
-  // Only 1 has one divisor. It has no primes to make a pattern of, so it's listed as a solution.
+  // Only 1 has one divisor. It has no primes to make a pattern of, so it's listed as a solution,
+  // and there's nothing to search for or to check.
   if target.number == one {
     print_total(one, :all_numbers)
     if budget.cut is :counted { return conclude(gaps, :stopped_at_limit) }
-    print_solution(one, [])
+    Console.print("1 = 1")  // As `print_solution` would word it.
     return conclude(gaps, :all_found)
   }
 
